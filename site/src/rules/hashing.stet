@@ -1,0 +1,31 @@
+// How a word gets its home slot, and how slots follow each other round the end of a table.
+
+pub const multiplier: u32 = 31
+
+pub type SlotCount = Int where it >= 1
+
+// Adds one character to a hash. This is the rule of Java's String.hashCode, read as unsigned. It
+// isn't a strong hash, but it can be checked by hand.
+pub fn mix(so_far: u32, letter: Char) -> u32 { so_far *% multiplier +% u32(letter) }
+
+pub fn hash_of(word: Str) -> u32 {
+  var so_far: u32 = 0
+  for letter in word.chars { so_far = mix(so_far, letter) }
+  so_far
+}
+
+pub fn home_of(word: Str, slot_count: SlotCount) -> Int {
+  claim 0 <= result < slot_count
+
+  Int(hash_of(word)) % slot_count
+}
+
+// The slot that lies `distance` after `start`, within one lap.
+pub fn slot_after(start: Int, distance: Int, slot_count: Int) -> Int {
+  if distance < slot_count - start { start + distance } else { distance - (slot_count - start) }
+}
+
+// How many steps forward it takes to get from one slot to another.
+pub fn gap(from: Int, to: Int, slot_count: Int) -> Int {
+  if from <= to { to - from } else { slot_count - from + to }
+}

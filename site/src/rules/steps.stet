@@ -1,0 +1,20 @@
+// What the three kinds of table have in common. Each one writes down its steps as it works, and the
+// page plays those back, so what's shown is what the proved code did.
+
+// A place for a word. Only a chain has links after the first.
+pub data Spot { slot: Int, link: Int = 0 }
+
+// A stored word. Its distance is the number of slots or links between its home and its spot.
+pub data Entry { word: Text, spot: Spot, distance: Int }
+
+// How a search ends: at the word, at the place where the word belongs, or with neither. The number
+// is a slot, or for chaining, a link of the home slot's chain.
+pub type Search = found(at: Int) | opening(at: Int) | no_room
+
+pub type Step =
+  | go_home(slot: Int)
+  | pass_word(spot: Spot)
+  | meet_word(spot: Spot)
+  | meet_empty(spot: Spot)
+  | place(spot: Spot)
+  | take_out(spot: Spot)
