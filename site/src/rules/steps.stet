@@ -14,7 +14,10 @@ pub type Search = found(at: Int) | opening(at: Int) | no_room
 pub type Step =
   | go_home(slot: Int)
   | pass_word(spot: Spot)
+  | pass_marker(slot: Int)
   | meet_word(spot: Spot)
   | meet_empty(spot: Spot)
+  | finish_lap
   | place(spot: Spot)
   | take_out(spot: Spot)
+  | leave_marker(slot: Int)
