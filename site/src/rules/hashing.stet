@@ -2,7 +2,7 @@
 
 pub const multiplier: u32 = 31
 
-pub type SlotCount = Int where it >= 1
+pub type SlotCount = Size where it >= 1
 
 // Adds one character to a hash. This is the rule of Java's String.hashCode, read as unsigned. It
 // isn't a strong hash, but it can be checked by hand.
@@ -21,11 +21,11 @@ pub fn home_of(word: Str, slot_count: SlotCount) -> Int {
 }
 
 // The slot that lies `distance` after `start`, within one lap.
-pub fn slot_after(start: Int, distance: Int, slot_count: Int) -> Int {
-  if distance < slot_count - start { start + distance } else { distance - (slot_count - start) }
+pub fn slot_after(start: Size, distance: Size, slot_count: Size) -> Int {
+  if start + distance < slot_count { start + distance } else { start + distance - slot_count }
 }
 
 // How many steps forward it takes to get from one slot to another.
-pub fn gap(from: Int, to: Int, slot_count: Int) -> Int {
+pub fn gap(from: Size, to: Size, slot_count: Size) -> Int {
   if from <= to { to - from } else { slot_count - from + to }
 }

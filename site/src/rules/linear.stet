@@ -13,7 +13,7 @@ pub type Linear { pub readonly slots: List<Slot> }
 
 // No empty slot lies between the word's home and `at`, so a search for the word gets that far.
 spec fn is_reachable(slots: [Slot], word: Str, at: Int) -> Bool {
-  require slots.size >= 1
+  require 0 <= at < slots.size
 
   home = home_of(word, slots.size)
   every passed in 0..slots.size {

@@ -17,7 +17,11 @@ pub type Step =
   | pass_marker(slot: Int)
   | meet_word(spot: Spot)
   | meet_empty(spot: Spot)
+  | meet_richer(slot: Int)
   | finish_lap
   | place(spot: Spot)
+  | swap(slot: Int)
   | take_out(spot: Spot)
   | leave_marker(slot: Int)
+  | shift_back(from: Int, to: Int)
+  | stop_shifting(slot: Int)
