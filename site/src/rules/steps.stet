@@ -25,3 +25,8 @@ pub type Step =
   | leave_marker(slot: Int)
   | shift_back(from: Int, to: Int)
   | stop_shifting(slot: Int)
+  | have_room
+  | grow(slot_count: Int)
+  // One word's move to the larger table is one step, with its search there inside it.
+  | move(word: Text, from: Spot, steps: List<Step>)
+  | drop_old_table

@@ -1,0 +1,127 @@
+// A set of words that grows as it fills. The page's promises are the claims in this file.
+import ./hashing { SlotCount }
+import ./slots { Slots, Strategy }
+import ./steps { Step }
+
+// These two ranges leave room for at least one word, so one doubling is always enough.
+pub type LimitPercent = Int where 25 <= it <= 100
+pub type FirstSlotCount = Int where 4 <= it <= 16
+
+pub type HashTable {
+  pub readonly slots: Slots,
+  pub readonly word_count: Int,
+  pub readonly limit: LimitPercent,
+}
+  // No word is stored twice.
+  claim every word: Text { @slots.copies(word) <= 1 }
+  claim @word_count == @slots.word_count()
+  // The table is never fuller than its limit.
+  claim max(@word_count, 1) * 100 <= @limit * @slots.slot_count()
+
+pub fn HashTable.new(
+  strategy: Strategy,
+  slot_count: FirstSlotCount,
+  limit: LimitPercent,
+) -> HashTable {
+  claim result.slots.slot_count() == slot_count and result.limit == limit
+  claim every word: Text { result.slots.copies(word) == 0 }
+
+  HashTable { slots: Slots(strategy, slot_count), word_count: 0, limit }
+}
+
+pub fn HashTable.find(self, word: Str, edit steps: List<Step>) -> Bool {
+  // Each stored word can be found, and no other can.
+  claim result == (@slots.copies(word) > 0)
+
+  @slots.search(word, edit steps) is :found(_)
+}
+
+// Returns false if the word was already there.
+pub fn HashTable.add(edit self, word: Str, edit steps: List<Step>) -> Bool {
+  claim result == ((old @slots).copies(word) == 0) and @limit == old @limit
+  claim every other: Text {
+    @slots.copies(other) == if other == word { 1 } else { (old @slots).copies(other) }
+  }
+
+  // The table grows when a new word would take it past its limit, and only then.
+  spec would_pass = old ((@word_count + 1) * 100 > @limit * @slots.slot_count())
+  claim @slots.slot_count() == old @slots.slot_count() * if result and would_pass { 2 } else { 1 }
+
+  search = @slots.search(word, edit steps)
+  if search is :found(_) { return false }
+  if search is :opening(at) and @word_count < capacity(@slots.slot_count(), @limit) {
+    steps.push(:have_room)
+    @slots.put(word, at, edit steps)
+  } else {
+    @slots = doubled(@slots, edit steps)
+    put_new(edit @slots, word, edit steps)
+  }
+
+  @word_count += 1
+  true
+}
+
+// Returns false if the word wasn't there.
+pub fn HashTable.remove(edit self, word: Str, edit steps: List<Step>) -> Bool {
+  claim result == ((old @slots).copies(word) > 0)
+  claim @slots.slot_count() == old @slots.slot_count() and @limit == old @limit
+  claim every other: Text {
+    @slots.copies(other) == if other == word { 0 } else { (old @slots).copies(other) }
+  }
+
+  :found(at) = @slots.search(word, edit steps) else return false
+  @slots.erase(word, at, edit steps)
+  @word_count -= 1
+  true
+}
+
+// This is here only to be proved: removing one word never changes whether another is found.
+pub fn removal_hides_nothing(take words: HashTable, removed: Str, other: Str) -> Bool {
+  claim result
+
+  var steps = List<Step>()
+  was_found = words.find(other, edit steps)
+  _ = words.remove(removed, edit steps)
+  other == removed or words.find(other, edit steps) == was_found
+}
+
+// The most words that a table may hold. Markers don't count.
+pub fn capacity(slot_count: SlotCount, limit: LimitPercent) -> Int { slot_count * limit / 100 }
+
+// Moves every word to twice as many slots. Any markers are left behind.
+fn doubled(smaller: Slots, edit steps: List<Step>) -> Slots {
+  proved require smaller.word_count() <= smaller.slot_count()
+  proved require every word: Text { smaller.copies(word) <= 1 }
+  claim result.slot_count() == 2 * smaller.slot_count()
+  claim result.word_count() == smaller.word_count()
+  claim every word: Text { result.copies(word) == smaller.copies(word) }
+
+  var larger = Slots(smaller.strategy(), 2 * smaller.slot_count())
+  steps.push(:grow(larger.slot_count()))
+  entries = smaller.entries()
+  for moved, entry in entries {
+    invariant larger.slot_count() == 2 * smaller.slot_count() and larger.word_count() == moved
+    invariant every word: Text {
+      larger.copies(word) == entries[..moved].count(earlier => earlier.word == word)
+    }
+
+    var journey = List<Step>()
+    put_new(edit larger, entry.word, edit journey)
+    steps.push(:move(entry.word, entry.spot, journey))
+  }
+
+  steps.push(:drop_old_table)
+  larger
+}
+
+fn put_new(edit slots: Slots, word: Str, edit steps: List<Step>) {
+  proved require slots.copies(word) == 0 and slots.word_count() < slots.slot_count()
+  claim slots.slot_count() == old slots.slot_count()
+  claim slots.word_count() == old slots.word_count() + 1
+  claim every other: Text {
+    slots.copies(other) == (old slots).copies(other) + Int(other == word)
+  }
+
+  :opening(at) = slots.search(word, edit steps) else never
+  slots.put(word, at, edit steps)
+}

@@ -1,0 +1,133 @@
+// One face for the three ways of handling collisions, so that the rules about duplicates and growth
+// are written once.
+import ./chaining { Chaining }
+import ./hashing { SlotCount }
+import ./linear { Linear }
+import ./robin_hood { RobinHood }
+import ./steps { Entry, Search, Step }
+
+pub table Strategy | label: Str {
+  chaining         | "Chaining"
+  linear           | "Linear probing"
+  robin_hood       | "Robin Hood"
+}
+
+pub type Slots = chaining(Chaining) | linear(Linear) | robin_hood(RobinHood)
+
+pub fn Slots.new(strategy: Strategy, slot_count: SlotCount) -> Slots {
+  claim result.strategy() == strategy and result.slot_count() == slot_count
+  claim result.word_count() == 0 and every word: Text { result.copies(word) == 0 }
+
+  match strategy {
+    :chaining => :chaining(Chaining(slot_count))
+    :linear => :linear(Linear(slot_count))
+    :robin_hood => :robin_hood(RobinHood(slot_count))
+  }
+}
+
+pub fn Slots.strategy(self) -> Strategy {
+  match self {
+    :chaining(_) => :chaining
+    :linear(_) => :linear
+    :robin_hood(_) => :robin_hood
+  }
+}
+
+pub fn Slots.slot_count(self) -> SlotCount {
+  match self {
+    :chaining(it) => it.chains.size
+    :linear(it) => it.slots.size
+    :robin_hood(it) => it.slots.size
+  }
+}
+
+// How many times the word is stored, anywhere, whether or not a search would find it.
+pub spec fn Slots.copies(self, word: Str) -> Int {
+  match self {
+    :chaining(it) => it.copies(word)
+    :linear(it) => it.copies(word)
+    :robin_hood(it) => it.copies(word)
+  }
+}
+
+pub spec fn Slots.word_count(self) -> Int {
+  match self {
+    :chaining(it) => it.word_count()
+    :linear(it) => it.word_count()
+    :robin_hood(it) => it.word_count()
+  }
+}
+
+pub spec fn Slots.is_at(self, word: Str, at: Int) -> Bool {
+  match self {
+    :chaining(it) => it.is_at(word, at)
+    :linear(it) => it.is_at(word, at)
+    :robin_hood(it) => it.is_at(word, at)
+  }
+}
+
+pub spec fn Slots.is_opening(self, word: Str, at: Int) -> Bool {
+  match self {
+    :chaining(_) => true
+    :linear(it) => it.is_opening(word, at)
+    :robin_hood(it) => it.is_opening(word, at)
+  }
+}
+
+pub fn Slots.search(self, word: Str, edit steps: List<Step>) -> Search {
+  claim match result {
+    :found(at) => @is_at(word, at) and @copies(word) > 0
+    :opening(at) => @is_opening(word, at) and @copies(word) == 0
+    :no_room => @word_count() == @slot_count() and @copies(word) == 0
+  }
+
+  match self {
+    :chaining(it) => it.search(word, edit steps)
+    :linear(it) => it.search(word, edit steps)
+    :robin_hood(it) => it.search(word, edit steps)
+  }
+}
+
+pub fn Slots.put(edit self, word: Str, at: Int, edit steps: List<Step>) {
+  proved require @is_opening(word, at) and @word_count() < @slot_count()
+  claim @slot_count() == old @slot_count() and @word_count() == old @word_count() + 1
+  claim every other: Text {
+    @copies(other) == (old self).copies(other) + Int(other == word)
+  }
+
+  match edit self {
+    :chaining(it) => it.put(word, edit steps)
+    :linear(it) => it.put(word, at, edit steps)
+    :robin_hood(it) => it.put(word, at, edit steps)
+  }
+}
+
+pub fn Slots.erase(edit self, word: Str, at: Int, edit steps: List<Step>) {
+  proved require @is_at(word, at)
+  claim @slot_count() == old @slot_count() and @word_count() == old @word_count() - 1
+  claim every other: Text {
+    @copies(other) == (old self).copies(other) - Int(other == word)
+  }
+
+  match edit self {
+    :chaining(it) => it.erase(word, at, edit steps)
+    :linear(it) => it.erase(word, at, edit steps)
+    :robin_hood(it) => it.erase(word, at, edit steps)
+  }
+}
+
+// Every stored word, in the order of the slots.
+pub fn Slots.entries(self) -> List<Entry> {
+  claim result.size == @word_count()
+  claim every word: Text { result.count(entry => entry.word == word) == @copies(word) }
+
+  match self {
+    :chaining(it) => it.entries()
+    :linear(it) => it.entries()
+    :robin_hood(it) => it.entries()
+  }
+}
+
+pub fn Slots.markers(self) -> List<Int> {
+  if self is :linear(it) { it.markers() } else { [] }
+}
