@@ -107,7 +107,7 @@ fn doubled(smaller: Slots, edit steps: List<Step>) -> Slots {
 
     var journey = List<Step>()
     put_new(edit larger, entry.word, edit journey)
-    steps.push(:move(entry.word, entry.spot, journey))
+    steps.push(:move(entry.word, entry.spot.slot, journey))
   }
 
   steps.push(:drop_old_table)

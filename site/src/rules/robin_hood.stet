@@ -123,6 +123,8 @@ pub fn RobinHood.put(edit self, word: Str, opening: Int, edit steps: List<Step>)
     decreases gap(slot, empty, size)
 
     if distance_at(resident, slot, size) < distance_at(carried, slot, size) {
+      // The search has already written down its look at the opening.
+      if slot != opening { steps.push(:meet_richer(slot)) }
       steps.push(:swap(slot))
       (@slots[slot], carried) = (some(carried), copy resident)
     } else {
@@ -132,7 +134,6 @@ pub fn RobinHood.put(edit self, word: Str, opening: Int, edit steps: List<Step>)
     slot = slot_after(slot, 1, size)
   }
 
-  // The search has already looked at the opening.
   if slot != opening { steps.push(:meet_empty(Spot { slot })) }
   steps.push(:place(Spot { slot }))
   @slots[slot] = carried

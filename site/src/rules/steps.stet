@@ -28,5 +28,17 @@ pub type Step =
   | have_room
   | grow(slot_count: Int)
   // One word's move to the larger table is one step, with its search there inside it.
-  | move(word: Text, from: Spot, steps: List<Step>)
+  | move(word: Text, from: Int, steps: List<Step>)
   | drop_old_table
+  | finish(was_there: Bool)
+
+// A probe is one look at a slot or a link, whatever is found there.
+pub fn count_probes(steps: [Step]) -> Int {
+  steps.sum(step => match step {
+    :pass_word(_) | :pass_marker(_) | :meet_word(_) | :meet_empty(_) | :meet_richer(_) => 1
+    :shift_back(_, _) | :stop_shifting(_) => 1
+    :move(_, _, journey) => count_probes(journey)
+    :go_home(_) | :finish_lap | :place(_) | :swap(_) | :take_out(_) | :leave_marker(_) => 0
+    :have_room | :grow(_) | :drop_old_table | :finish(_) => 0
+  })
+}

@@ -1,0 +1,119 @@
+// What there is to see partway through an operation. It's worked out by playing the operation's
+// steps on a picture of the table that it began with.
+import ./hashing { SlotCount, gap, home_of }
+import ./run { Turn }
+import ./slots { Slots }
+import ./steps { Entry, Spot, Step }
+
+pub data Board { slot_count: SlotCount, entries: List<Entry> = [], markers: List<Int> = [] }
+
+// The word that's being carried or looked for, and the slot that it has reached.
+pub data Hand { word: Text, slot: Int }
+
+pub data Scene {
+  board: Board,
+  // While the table grows, this has the words that have yet to move.
+  old_board: Board? = none,
+  hand: Hand? = none,
+  // These describe the latest search: where it began, and where it has looked since.
+  home: Int? = none,
+  trail: List<Spot> = [],
+  // The spot that the latest step was about.
+  focus: Spot? = none,
+}
+
+pub fn board_of(slots: Slots) -> Board {
+  Board { slot_count: slots.slot_count(), entries: slots.entries(), markers: slots.markers() }
+}
+
+pub fn Board.entry_at(self, spot: Spot) -> Entry? {
+  @entries.first_where(entry => entry.spot == spot)
+}
+
+pub fn Board.entry_of(self, word: Str) -> Entry? {
+  @entries.first_where(entry => entry.word == word)
+}
+
+// A chained word is always in its home slot, and any other is always at link 0.
+pub fn Board.distance(self, word: Str, spot: Spot) -> Int {
+  gap(home_of(word, @slot_count), spot.slot, @slot_count) + spot.link
+}
+
+fn Board.put(edit self, word: Str, spot: Spot) {
+  @markers.retain(slot => slot != spot.slot)
+  distance = @distance(word, spot)
+  @entries.push(Entry { word, spot, distance })
+}
+
+// Takes a word off the board, and closes up its chain if it's in one.
+fn Board.lift(edit self, spot: Spot) -> Text {
+  index =
+    @entries.find_where(entry => entry.spot == spot) else panic("a step lifts from an empty spot")
+  for edit entry in @entries {
+    if entry.spot.slot == spot.slot and entry.spot.link > spot.link {
+      entry.spot.link -= 1
+      entry.distance -= 1
+    }
+  }
+
+  @entries.remove(index).word
+}
+
+// The scene once this many of the turn's steps are done.
+pub fn scene_after(turn: Turn, done: Int) -> Scene {
+  var scene = Scene { board: board_of(turn.start.slots) }
+  for step in turn.steps[..done] { scene.play(step, turn.operation.word) }
+  scene
+}
+
+fn Scene.play(edit self, step: Step, word: Str) {
+  match step {
+    :go_home(slot) => (@hand, @home, @trail, @focus) = (Hand { word, slot }, slot, [], none)
+    :pass_word(spot) | :meet_word(spot) | :meet_empty(spot) => @look_at(spot)
+    :pass_marker(slot) | :meet_richer(slot) | :stop_shifting(slot) => @look_at(Spot { slot })
+    :finish_lap | :have_room => @focus = none
+    :place(spot) => @put_down(spot)
+    :swap(slot) => {
+      richer = @board.lift(Spot { slot })
+      @put_down(Spot { slot })
+      @hand = Hand { word: richer, slot }
+    }
+    :take_out(spot) => @discard(spot)
+    :leave_marker(slot) => {
+      @discard(Spot { slot })
+      @board.markers.push(slot)
+    }
+    :shift_back(from, to) => {
+      @look_at(Spot { slot: from })
+      shifted = @board.lift(Spot { slot: from })
+      @board.put(shifted, Spot { slot: to })
+      @focus = Spot { slot: to }
+    }
+    :grow(slot_count) => self = Scene { board: Board { slot_count }, old_board: @board }
+    :move(moved, from, journey) => {
+      // A chain is emptied from its front, so the word that moves is always the first link.
+      if edit @old_board is some(smaller) { _ = smaller.lift(Spot { slot: from }) }
+      for part in journey { @play(part, moved) }
+      @focus = @board.entry_of(moved)?.spot
+    }
+    :drop_old_table => self = Scene { board: @board }
+    :finish(_) => (@hand, @focus) = (none, @board.entry_of(word)?.spot)
+  }
+}
+
+fn Scene.look_at(edit self, spot: Spot) {
+  if edit @hand is some(hand) { hand.slot = spot.slot }
+  @trail.push(spot)
+  @focus = spot
+}
+
+fn Scene.put_down(edit self, spot: Spot) {
+  hand = @hand.take() else panic("a step puts down a word that isn't being carried")
+  @board.put(hand.word, spot)
+  @focus = spot
+}
+
+fn Scene.discard(edit self, spot: Spot) {
+  _ = @board.lift(spot)
+  @hand = none
+}
