@@ -1,0 +1,113 @@
+// Where each part of a scene goes in the drawing. Slots run in rows, and chains hang below them.
+import ./scene { Board, Scene }
+import ./steps { Spot }
+
+pub const pitch = 108
+pub const cell_width = 100
+pub const token_width = 88
+pub const token_height = 34
+pub const link_pitch = 48
+
+const margin = 16
+const caption_height = 26
+
+// The word in hand travels in a lane above each row.
+const lane_height = 46
+
+// A point is the middle of a part's top edge.
+pub data Point { x: Int, y: Int }
+
+pub data Cell { key id: Text, slot: Int, at: Point, is_old: Bool, has_marker: Bool }
+
+// A word. It keeps its id as it moves, which lets it glide. One that's in hand has no distance.
+pub data Token { key id: Text, word: Text, at: Point, distance: Int?, is_old: Bool = false }
+
+pub data Caption { key slot_count: Int, text: Text, y: Int }
+
+pub data Picture {
+  is_chained: Bool,
+  columns: Int,
+  height: Int = margin,
+  captions: List<Caption> = [],
+  cells: List<Cell> = [],
+  tokens: List<Token> = [],
+  trail: List<Point> = [],
+  focus: Point? = none,
+}
+
+pub fn Picture.width(self) -> Int { @columns * pitch + 2 * margin }
+
+pub fn Picture.cell_height(self) -> Int {
+  if @is_chained { 30 } else { 64 }
+}
+
+pub fn Picture.new(scene: Scene, is_chained: Bool, columns: Int) -> Picture {
+  var picture = Picture { is_chained, columns }
+  if scene.old_board is some(smaller) {
+    picture.add_caption("Old table", smaller)
+    _ = picture.add_board(smaller, is_old: true)
+    picture.add_caption("New table", scene.board)
+  }
+
+  tops = picture.add_board(scene.board)
+  picture.trail = scene.trail.map(spot => picture.point_of(spot, tops))
+  picture.focus = scene.focus.map(spot => picture.point_of(spot, tops))
+  if scene.hand is some(hand) {
+    // A word that's being looked for may be on the board as well, and then it needs its own id.
+    id = if scene.board.entry_of(hand.word) is none { copy hand.word } else { "{hand.word}?" }
+    at = Point { x: tops[hand.slot].x, y: tops[hand.slot].y - lane_height }
+    picture.tokens.push(Token { id, word: hand.word, at, distance: none })
+  }
+
+  // A browser drops an element's transition if it's reordered, so the order has to be a fixed one.
+  picture.tokens.sort_by(token => token.id[..])
+  picture
+}
+
+fn Picture.add_caption(edit self, name: Str, board: Board) {
+  text = "{name}, {board.slot_count} slots"
+  @captions.push(Caption { slot_count: board.slot_count, text, y: @height })
+  @height += caption_height
+}
+
+// Returns the point of each slot.
+fn Picture.add_board(edit self, board: Board, is_old: Bool = false) -> List<Point> {
+  left = (@width() - (min(@columns, board.slot_count) - 1) * pitch) / 2
+  var tops = List<Point>()
+  for first in 0..board.slot_count by @columns {
+    if not is_old { @height += lane_height }
+    for slot in first..min(first + @columns, board.slot_count) {
+      at = Point { x: left + (slot - first) * pitch, y: @height }
+      id = "{slot} of {board.slot_count}"
+      @cells.push(Cell { id, slot, at, is_old, has_marker: board.markers.has(slot) })
+      tops.push(at)
+    }
+
+    @height += @cell_height() + @links_in_row(board, first, is_old) * link_pitch + margin
+  }
+
+  for entry in board.entries {
+    at = @point_of(entry.spot, tops)
+    @tokens.push(Token { id: entry.word, word: entry.word, at, distance: entry.distance, is_old })
+  }
+
+  tops
+}
+
+// A row has room for its longest chain, and for a search to look past the end of that.
+fn Picture.links_in_row(self, board: Board, first: Int, is_old: Bool) -> Int {
+  if not @is_chained { return 0 }
+  in_row = board.entries.filter(entry => first <= entry.spot.slot < first + @columns)
+  longest = in_row.map(entry => entry.spot.link + 1).max() else 0
+  if is_old { longest } else { longest + 1 }
+}
+
+fn Picture.point_of(self, spot: Spot, tops: [Point]) -> Point {
+  drop = if @is_chained {
+    @cell_height() + (spot.link + 1) * link_pitch
+  } else {
+    @cell_height() - 6
+  }
+
+  Point { x: tops[spot.slot].x, y: tops[spot.slot].y + drop - token_height }
+}
