@@ -1,6 +1,7 @@
 import widgets/tabs
 import ./rules/slots { Strategy }
 import ./session
+import ./views/readouts { Fullness, HashStrip, Narration }
 import ./views/stage { Stage }
 
 view Page() {
@@ -20,8 +21,11 @@ view Page() {
         >
           view label(strategy) { {strategy.label} }
         </tabs.Tabs>
+        <Fullness/>
         <tabs.Panel id="strategy">
+          <HashStrip/>
           <Stage shown={session.shown_scene} is_chained={session.strategy is :chaining}/>
+          <Narration/>
         </tabs.Panel>
         <button disabled={session.is_at_start} on.click={session.step_back()}>
           "Previous step"

@@ -3,6 +3,7 @@ import ./rules/plan { Plan, read_operations }
 import ./rules/run { Run, Turn }
 import ./rules/scene { Scene, board_of, scene_after }
 import ./rules/slots { Strategy }
+import ./rules/steps { Step }
 
 const sample =
   read_operations("add cat bee dog ant hen pig; find ram; remove cat; find pig; add elm fox")
@@ -20,6 +21,7 @@ pub live shown_run = @runs[Int(@strategy)]
 // This is none only when the sequence is empty.
 pub live turn: Turn? = @shown_run.turns.get(@turn_index)
 pub live step_count = @turn?.steps.size else 0
+pub live step: Step? = if @turn is some(current) { current.steps.get(@step_index) } else { none }
 
 pub live shown_scene = match @turn {
   some(current) => scene_after(current, @step_index + 1)

@@ -7,8 +7,9 @@ import ./steps { Entry, Spot, Step }
 
 pub data Board { slot_count: SlotCount, entries: List<Entry> = [], markers: List<Int> = [] }
 
-// The word that's being carried or looked for, and the slot that it has reached.
-pub data Hand { word: Text, slot: Int }
+// The word that's being carried or looked for, and the slot that it has reached. It's displaced if
+// a poorer word has just taken its place.
+pub data Hand { word: Text, slot: Int, is_displaced: Bool = false }
 
 pub data Scene {
   board: Board,
@@ -66,6 +67,11 @@ pub fn scene_after(turn: Turn, done: Int) -> Scene {
   scene
 }
 
+// A word is still stored while it's displaced, or waiting in the old table.
+pub fn Scene.word_count(self) -> Int {
+  @board.entries.size + (@old_board?.entries.size else 0) + Int(@hand?.is_displaced else false)
+}
+
 fn Scene.play(edit self, step: Step, word: Str) {
   match step {
     :go_home(slot) => (@hand, @home, @trail, @focus) = (Hand { word, slot }, slot, [], none)
@@ -76,7 +82,7 @@ fn Scene.play(edit self, step: Step, word: Str) {
     :swap(slot) => {
       richer = @board.lift(Spot { slot })
       @put_down(Spot { slot })
-      @hand = Hand { word: richer, slot }
+      @hand = Hand { word: richer, slot, is_displaced: true }
     }
     :take_out(spot) => @discard(spot)
     :leave_marker(slot) => {

@@ -1,0 +1,65 @@
+.fullness { display: grid; gap: 0.3rem; color: var(--board-muted); font-size: 0.8rem; }
+.fullness b { color: white; }
+.gauge { position: relative; height: 5px; border-radius: 3px; background: var(--board-line); }
+.filled { height: 100%; border-radius: 3px; background: var(--board-accent); transition: width 300ms; }
+.limit { position: absolute; top: -3px; width: 2px; height: 11px; background: white; }
+
+.hash-strip {
+  display: flex;
+  flex-wrap: wrap;
+  align-items: center;
+  justify-content: center;
+  gap: 0.4rem 0.8rem;
+  min-height: 4rem;
+  padding: 0.75rem 0.5rem 0.25rem;
+}
+
+.hash-strip b { font: 700 1.1rem/1.3 var(--font-mono); }
+.hash-strip small { color: var(--board-muted); font-size: 0.7rem; }
+.letters { display: flex; flex-wrap: wrap; justify-content: center; gap: 2px; }
+.letter, .term { display: grid; justify-items: center; }
+.result b { color: var(--board-accent); }
+
+.letter {
+  min-width: 1.7rem;
+  padding: 0.15rem 0.2rem;
+  border-radius: 0.35rem;
+  background: var(--board-cell);
+  animation: light-up 600ms;
+}
+
+.arrow {
+  position: relative;
+  margin-bottom: 1.1rem;
+  padding-inline: 0.3rem 0.7rem;
+  border-bottom: 1px solid;
+  color: var(--board-muted);
+  font-size: 0.75rem;
+}
+
+.arrow::after {
+  content: "";
+  position: absolute;
+  right: 1px;
+  bottom: -4px;
+  width: 7px;
+  height: 7px;
+  border: solid;
+  border-width: 1px 1px 0 0;
+  rotate: 45deg;
+}
+
+/* It has room for the longest remark, so that the buttons below it stay still. */
+.narration { min-height: 5.6rem; padding: 0.4rem 1.25rem; text-align: center; }
+.narration h2 { font-size: 1.2rem; }
+.narration p { max-width: 44rem; margin: 0.15rem auto 0; color: #d3daf5; font-size: 0.98rem; }
+
+@keyframes light-up { 30% { background: var(--board-accent); } }
+
+@media (max-width: 700px) {
+  .hash-strip { column-gap: 0.35rem; min-height: 6.6rem; }
+  .hash-strip b { font-size: 0.95rem; }
+  .letters { flex-basis: 100%; }
+  .narration { min-height: 8rem; padding-inline: 0.75rem; }
+  .narration p { font-size: 0.9rem; }
+}

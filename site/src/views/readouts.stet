@@ -1,0 +1,63 @@
+// The figures and words around the drawing.
+import ../rules/hash_table { capacity }
+import ../rules/hashing { hash_of, home_of, multiplier }
+import ../rules/narration { Remark, narrate, percent }
+import ../session
+
+pub view Fullness() {
+  live words = session.shown_scene.word_count()
+  live slot_count = session.shown_scene.board.slot_count
+  live limit = session.open_plan.limit
+
+  <div class="fullness">
+    <p>
+      <b>"{@words} in {@slot_count} slots"</b>
+      " · {percent(@words, @slot_count)} full · grows past {capacity(@slot_count, @limit)}"
+    </p>
+    <div class="gauge" aria-hidden="true">
+      <div class="filled" style.width="{F64(@words) * 100.0 / F64(@slot_count)}%"></div>
+      <div class="limit" style.left="{@limit}%"></div>
+    </div>
+  </div>
+}
+
+// Shows a word being turned into its home slot.
+pub view HashStrip() {
+  live word: Text? = match session.step {
+    some(:move(moved, _, _)) => moved
+    else => session.turn?.operation.word
+  }
+
+  <div class="hash-strip">
+    if @word is some(word) {
+      <Sum key={word} word={word} slot_count={session.shown_scene.board.slot_count}/>
+    }
+  </div>
+}
+
+view Sum(word: Text, slot_count: Int) {
+  <span class="letters">
+    for index, letter in word.chars.list() key index {
+      <span class="letter" style.animation-delay="{index * 40}ms">
+        <b>"{letter}"</b>
+        <small>"{u32(letter)}"</small>
+      </span>
+    }
+  </span>
+  <span class="arrow">"h × {multiplier} + code"</span>
+  <span class="term"><b>{Int(hash_of(word)).with_commas()}</b><small>"32-bit hash"</small></span>
+  <span class="arrow">"mod {slot_count}"</span>
+  <span class="term result"><b>"{home_of(word, slot_count)}"</b><small>"home slot"</small></span>
+}
+
+pub view Narration() {
+  live remark = match session.turn {
+    some(turn) => narrate(turn, session.step_index)
+    none => Remark { headline: "An empty table", detail: "Type a few words and press Add." }
+  }
+
+  <div class="narration" aria-live="polite" aria-atomic="true">
+    <h2>{@remark.headline}</h2>
+    <p>{@remark.detail}</p>
+  </div>
+}
