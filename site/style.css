@@ -20,18 +20,10 @@
 .heat-3 { --heat: #ff8672; }
 .heat-4 { --heat: #f582c9; }
 
-body { background: light-dark(#f3f4f9, #090c18); }
+html, body { background: light-dark(#f3f4f9, #090c18); }
 
 .page { max-width: 86rem; margin-inline: auto; padding: 1rem 1.5rem 3rem; }
 
 .masthead { display: flex; flex-wrap: wrap; align-items: baseline; gap: 0.25rem 1rem; }
 .masthead h1 { font-size: 1.5rem; letter-spacing: -0.02em; }
 .masthead p { color: var(--muted-foreground); }
-
-.board {
-  border: 1px solid var(--board-line);
-  border-radius: 1rem;
-  background: var(--board);
-  color: white;
-  overflow: hidden;
-}

@@ -1,37 +1,22 @@
-import widgets/tabs
-import ./rules/slots { Strategy }
-import ./session
-import ./views/readouts { Fullness, HashStrip, Narration }
-import ./views/stage { Stage }
+import widgets/shortcuts
+import widgets/tooltips
+import ./views/board { BoardPanel }
+import ./views/transport
 
 view Page() {
-  <div class="page">
+  var listener = shortcuts.Listener()
+
+  <div
+    class="page"
+    on.keydown={
+      if @listener.press(event, transport.commands) is some(control) { transport.press(control) }
+    }
+  >
     <header class="masthead">
       <h1>"Inside a Hash Table"</h1>
       <p>"Follow each insert, lookup and deletion, one slot at a time."</p>
     </header>
-    <main>
-      <section class="board dark" aria-label="The table">
-        <tabs.Tabs
-          id="strategy"
-          aria-label="Strategy"
-          items={Strategy.all}
-          selected={session.strategy}
-          on.select={session.choose_strategy(value)}
-        >
-          view label(strategy) { {strategy.label} }
-        </tabs.Tabs>
-        <Fullness/>
-        <tabs.Panel id="strategy">
-          <HashStrip/>
-          <Stage shown={session.shown_scene} is_chained={session.strategy is :chaining}/>
-          <Narration/>
-        </tabs.Panel>
-        <button disabled={session.is_at_start} on.click={session.step_back()}>
-          "Previous step"
-        </button>
-        <button disabled={session.is_at_end} on.click={session.step_forward()}>"Next step"</button>
-      </section>
-    </main>
+    <main><BoardPanel/></main>
+    <tooltips.Tooltips/>
   </div>
 }

@@ -1,0 +1,26 @@
+.board {
+  border: 1px solid var(--board-line);
+  border-radius: 1rem;
+  background: var(--board);
+  color: white;
+  overflow: hidden;
+}
+
+header {
+  display: flex;
+  flex-wrap: wrap;
+  align-items: center;
+  justify-content: space-between;
+  gap: 0.6rem 1rem;
+  padding-inline: 1.25rem;
+  border-bottom: 1px solid var(--board-line);
+}
+
+header :global([role="tablist"]) { border: none; box-shadow: none; }
+header :global([role="tab"]) { height: 3.1rem; color: var(--board-muted); font-size: 0.98rem; font-weight: 600; }
+header :global([role="tab"][aria-selected="true"]) { color: white; }
+.board :global([role="tabpanel"]) { margin: 0; padding: 0; }
+
+@media (max-width: 700px) {
+  header { display: grid; justify-content: stretch; padding: 0 0.75rem 0.75rem; }
+}

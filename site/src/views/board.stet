@@ -1,0 +1,30 @@
+// The dark panel that has the table and all that explains the current step.
+import widgets/tabs
+import ../rules/slots { Strategy }
+import ../session
+import ./readouts { Fullness, HashStrip, Narration }
+import ./stage { Stage }
+import ./transport { Transport }
+
+pub view BoardPanel() {
+  <section id="board" class="board dark" aria-label="The table">
+    <header>
+      <tabs.Tabs
+        id="strategy"
+        aria-label="Strategy"
+        items={Strategy.all}
+        selected={session.strategy}
+        on.select={session.choose_strategy(value)}
+      >
+        view label(strategy) { {strategy.label} }
+      </tabs.Tabs>
+      <Fullness/>
+    </header>
+    <tabs.Panel id="strategy">
+      <HashStrip/>
+      <Stage shown={session.shown_scene} is_chained={session.strategy is :chaining}/>
+      <Narration/>
+    </tabs.Panel>
+    <Transport/>
+  </section>
+}
