@@ -22,8 +22,41 @@
 
 html, body { background: light-dark(#f3f4f9, #090c18); }
 
+h1, h2, p { margin: 0; }
+
 .page { max-width: 86rem; margin-inline: auto; padding: 1rem 1.5rem 3rem; }
 
 .masthead { display: flex; flex-wrap: wrap; align-items: baseline; gap: 0.25rem 1rem; }
 .masthead h1 { font-size: 1.5rem; letter-spacing: -0.02em; }
 .masthead p { color: var(--muted-foreground); }
+
+.workbench {
+  display: grid;
+  grid-template: "sidebar board" auto "sidebar details" 1fr / 19rem minmax(0, 1fr);
+  align-items: start;
+  gap: 1rem;
+  margin-top: 0.8rem;
+}
+
+.workbench > #board { grid-area: board; }
+.sidebar { grid-area: sidebar; display: grid; gap: 1rem; }
+
+.panel {
+  display: grid;
+  grid-template-columns: minmax(0, 1fr);
+  align-content: start;
+  gap: 0.6rem;
+  padding: 0.9rem 1rem;
+  border: 1px solid var(--border);
+  border-radius: 1rem;
+  background: light-dark(white, #11152a);
+}
+
+.panel > header { display: flex; align-items: center; min-height: 1.75rem; }
+.panel h2 { margin-inline-end: auto; font-size: 1rem; font-weight: 700; }
+
+@media (max-width: 1060px) {
+  .page { padding-inline: 0.75rem; }
+  .workbench { grid-template: "board" "sidebar" "details" / minmax(0, 1fr); }
+  .sidebar { grid-template-columns: repeat(auto-fit, minmax(17rem, 1fr)); }
+}

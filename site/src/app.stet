@@ -1,6 +1,9 @@
 import widgets/shortcuts
 import widgets/tooltips
 import ./views/board { BoardPanel }
+import ./views/composer { Composer }
+import ./views/sequence { Sequence }
+import ./views/settings { Settings }
 import ./views/transport
 
 view Page() {
@@ -16,7 +19,14 @@ view Page() {
       <h1>"Inside a Hash Table"</h1>
       <p>"Follow each insert, lookup and deletion, one slot at a time."</p>
     </header>
-    <main><BoardPanel/></main>
+    <main class="workbench">
+      <BoardPanel/>
+      <div class="sidebar">
+        <Composer/>
+        <Sequence/>
+        <Settings/>
+      </div>
+    </main>
     <tooltips.Tooltips/>
   </div>
 }

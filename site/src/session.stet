@@ -1,5 +1,7 @@
 // The plan that's open, and how far through it the person has got.
-import ./rules/plan { Plan, read_operations }
+import extra/undo
+import ./rules/hash_table { FirstSlotCount, LimitPercent }
+import ./rules/plan { Operation, Plan, Verb, check_length, read_operations }
 import ./rules/run { Run, Turn }
 import ./rules/scene { Scene, board_of, scene_after }
 import ./rules/slots { Strategy }
@@ -22,6 +24,16 @@ pub var is_playing = false
 // The operation that's showing, and its step. Both count from 0.
 pub var turn_index = 0
 pub var step_index = 0
+
+// Undo brings back a plan, and the place that had been reached in it.
+data Bookmark { saved_plan: Plan, strategy: Strategy, turn_index: Int, step_index: Int }
+
+var history = undo.History<Bookmark>.new()
+
+// One drag of the limit's slider makes many changes, which Undo takes back together.
+var is_sliding = false
+
+pub live can_undo = @history.can_undo()
 
 pub live runs = Strategy.all.map(each_strategy => Run(@open_plan, each_strategy))
 pub live shown_run = @runs[Int(@strategy)]
@@ -95,10 +107,71 @@ pub fn skip_back() {
 
 pub fn choose_speed(chosen: Speed) { @speed = chosen }
 
-// The strategies take different steps, so an operation starts again unless it was over.
 pub fn choose_strategy(chosen: Strategy) {
-  if chosen == @strategy { return }
+  if chosen != @strategy { rerun(@open_plan, chosen) }
+}
+
+pub fn choose_slot_count(slot_count: FirstSlotCount) {
+  if slot_count == @open_plan.slot_count { return }
+  remember()
+  rerun(Plan { ..@open_plan, slot_count }, @strategy)
+}
+
+pub fn choose_limit(limit: LimitPercent) {
+  if not @is_sliding { remember() }
+  @is_sliding = true
+  rerun(Plan { ..@open_plan, limit }, @strategy)
+}
+
+// In another table the same operation takes other steps, so it starts again unless it was over.
+fn rerun(changed: Plan, chosen: Strategy) {
   was_over = @is_turn_over
-  @strategy = chosen
-  @step_index = if was_over { @last_step } else { 0 }
+  (@open_plan, @strategy, @step_index) = (changed, chosen, 0)
+  if was_over { @step_index = @last_step }
+}
+
+// Puts operations at the end of the sequence, and plays them. It fails if there would be too many.
+pub fn append(verb: Verb, words: [Text]) {
+  first = @open_plan.operations.size
+  check_length(first + words.size)
+  remember()
+  @open_plan.operations.append(words.map(word => Operation { verb, word }))
+  go_to_turn(first)
+  @is_playing = true
+}
+
+pub fn delete_operation(index: Int) {
+  remember()
+  _ = @open_plan.operations.remove(index)
+  is_past_end = @turn_index == @open_plan.operations.size
+  go_to_turn(if index < @turn_index or is_past_end { max(@turn_index - 1, 0) } else { @turn_index })
+}
+
+pub fn replace_operations(operations: List<Operation>) {
+  remember()
+  go_to_turn(0)
+  @open_plan.operations = operations
+}
+
+pub fn undo_change() {
+  var place = bookmark()
+  if not @history.undo(edit place) { return }
+  (@open_plan, @strategy) = (place.saved_plan, place.strategy)
+  (@turn_index, @step_index) = (place.turn_index, place.step_index)
+  (@is_playing, @is_sliding) = (false, false)
+}
+
+fn remember() {
+  place = bookmark()
+  @history.record(place)
+  @is_sliding = false
+}
+
+fn bookmark() -> Bookmark {
+  Bookmark {
+    saved_plan: @open_plan,
+    strategy: @strategy,
+    turn_index: @turn_index,
+    step_index: @step_index,
+  }
 }

@@ -7,11 +7,7 @@ import ./hash_table { FirstSlotCount, LimitPercent }
 pub const max_letters = 12
 pub const max_operations = 100
 
-pub table Verb | label: Str {
-  add          | "Add"
-  find         | "Find"
-  remove       | "Remove"
-}
+pub type Verb = add | find | remove
 
 pub data Operation { verb: Verb, word: Text }
 

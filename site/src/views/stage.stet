@@ -4,6 +4,7 @@ import ../rules/picture {
   Cell, Picture, Point, Token, cell_width, link_pitch, pitch, token_height, token_width,
 }
 import ../rules/scene { Scene }
+import ./scrolling { keep_in_view }
 
 // Distances from this one up share a color.
 pub const hottest = 4
@@ -18,6 +19,16 @@ pub view Stage(shown: Scene, is_chained: Bool) {
       await Window.wait_for(["resize"])
       @window_width = Window.size().0
     }
+  }
+
+  live action_y =
+    @drawing.focus?.y else @drawing.tokens.first_where(token => token.distance is none)?.at.y else 0
+
+  task follow_action {
+    restart on @action_y
+
+    await next_draw()
+    keep_in_view("stage", F64(@action_y + token_height / 2) / F64(@drawing.height))
   }
 
   <div id="stage" class="stage">

@@ -1,0 +1,62 @@
+// The list of operations. Choosing one goes to its first step.
+import icons { Icon }
+import ../rules/plan { Operation }
+import ../session
+import ./scrolling { keep_in_view }
+
+pub view Sequence() {
+  live operations = session.open_plan.operations
+
+  task follow_current_row {
+    restart on session.turn_index, @operations.size
+
+    await next_draw()
+    keep_in_view("operations", (F64(session.turn_index) + 0.5) / F64(max(@operations.size, 1)))
+  }
+
+  <section class="panel" aria-label="Sequence">
+    <header>
+      <h2>"Sequence"</h2>
+      <button class="ghost small" disabled={not session.can_undo} on.click={session.undo_change()}>
+        "Undo"
+      </button>
+      <button
+        class="ghost small"
+        disabled={@operations.is_empty()}
+        on.click={session.replace_operations([])}
+      >
+        "Clear"
+      </button>
+    </header>
+    <div id="operations" tabindex="-1">
+      <ol>
+        for index, operation in @operations key index { <Row index={index} operation={operation}/> }
+      </ol>
+      if @operations.is_empty() {
+        <p class="muted">"The words that you add, find and remove are listed here."</p>
+      }
+    </div>
+  </section>
+}
+
+view Row(index: Int, operation: Operation) {
+  <li class.current={index == session.turn_index} class.ahead={index > session.turn_index}>
+    <button
+      class="plain operation"
+      aria-label="Go to {index + 1}, {operation.label()}"
+      aria-current={if index == session.turn_index { "step" }}
+      on.click={session.go_to_turn(index)}
+    >
+      <span class="position">"{index + 1}"</span>
+      <span class="verb verb-{operation.verb.name}">{operation.verb.name}</span>
+      <span class="operand">{operation.word}</span>
+    </button>
+    <button
+      class="ghost icon small"
+      aria-label="Delete {index + 1}, {operation.label()}"
+      on.click={session.delete_operation(index)}
+    >
+      <Icon name={icons.x}/>
+    </button>
+  </li>
+}

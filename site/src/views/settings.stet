@@ -1,0 +1,40 @@
+// The table's size and limit. A change runs the whole sequence again.
+import ../rules/hash_table { FirstSlotCount }
+import ../session
+
+const slot_counts: List<FirstSlotCount> = [4, 8, 16]
+
+pub view Settings() {
+  <section class="panel" aria-label="Settings">
+    <div class="setting">
+      <label for="limit">"Fullness limit"</label>
+      <output for="limit">"{session.open_plan.limit}%"</output>
+    </div>
+    // The arrow keys belong to the slider here, and mustn't reach the page's shortcuts.
+    <input
+      id="limit"
+      type="range"
+      min="25"
+      max="100"
+      step="5"
+      value={session.open_plan.limit}
+      on.input={session.choose_limit(value)}
+      on.keydown={event.stop_propagation()}
+    />
+    <div class="setting">
+      <span id="first-slots">"Slots to begin with"</span>
+      <div class="segmented" role="group" aria-labelledby="first-slots">
+        for slot_count in slot_counts {
+          <button
+            class="small"
+            aria-label="{slot_count} slots"
+            aria-pressed={slot_count == session.open_plan.slot_count}
+            on.click={session.choose_slot_count(slot_count)}
+          >
+            "{slot_count}"
+          </button>
+        }
+      </div>
+    </div>
+  </section>
+}
