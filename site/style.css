@@ -41,6 +41,15 @@ h1, h2, p { margin: 0; }
 .workbench > #board { grid-area: board; }
 .sidebar { grid-area: sidebar; display: grid; gap: 1rem; }
 
+.details {
+  grid-area: details;
+  display: grid;
+  grid-template-columns: minmax(0, 2fr) minmax(0, 3fr);
+  gap: 1rem;
+}
+
+.comparison { grid-column: 1 / -1; }
+
 .panel {
   display: grid;
   grid-template-columns: minmax(0, 1fr);
@@ -52,11 +61,15 @@ h1, h2, p { margin: 0; }
   background: light-dark(white, #11152a);
 }
 
-.panel > header { display: flex; align-items: center; min-height: 1.75rem; }
+.panel > header { display: flex; flex-wrap: wrap; align-items: center; min-height: 1.75rem; }
 .panel h2 { margin-inline-end: auto; font-size: 1rem; font-weight: 700; }
 
 @media (max-width: 1060px) {
   .page { padding-inline: 0.75rem; }
   .workbench { grid-template: "board" "sidebar" "details" / minmax(0, 1fr); }
   .sidebar { grid-template-columns: repeat(auto-fit, minmax(17rem, 1fr)); }
+}
+
+@media (max-width: 800px) {
+  .details { grid-template-columns: minmax(0, 1fr); }
 }

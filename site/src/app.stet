@@ -1,7 +1,9 @@
 import widgets/shortcuts
 import widgets/tooltips
 import ./views/board { BoardPanel }
+import ./views/comparison { Comparison }
 import ./views/composer { Composer }
+import ./views/histogram { DistancePanel }
 import ./views/sequence { Sequence }
 import ./views/settings { Settings }
 import ./views/transport
@@ -25,6 +27,10 @@ view Page() {
         <Composer/>
         <Sequence/>
         <Settings/>
+      </div>
+      <div class="details">
+        <DistancePanel/>
+        <Comparison/>
       </div>
     </main>
     <tooltips.Tooltips/>

@@ -1,0 +1,70 @@
+// Reads back the drawing and the figures, and compares them with answers worked out by hand. With
+// eight slots, the home of "cat", "pig" and "ram" is 6, of "ant" 7, and of "cod" 0.
+import test_tabs { BrowserTab, css }
+import ./app
+import ./reading { enter, open_empty }
+
+with test_tabs
+
+fn bars(tab: BrowserTab) -> Text {
+  tab.attribute(css(".distances .histogram"), "aria-label") else ""
+}
+
+fn column(tab: BrowserTab, number: Int) -> Text {
+  tab.texts(css(".comparison tbody tr > :nth-child({number})")).join(" ")
+}
+
+test "the histogram counts the words at each distance" {
+  tab = open_empty()
+  expect bars(tab) == "No words"
+  enter(tab, "Add", "cat ant cod pig")
+  expect bars(tab) == "3 at distance 0, 1 at distance 3"
+  expect tab.texts(css(".distances .bar b")) == ["3", "1"]
+  expect tab.attribute(css(".distances .heat-3 .bar"), "style") == "height: 33%;"
+  expect tab.is_visible("Slots past home: 0.75 on average, and 3 at most.")
+  tab.click("Robin Hood")
+  expect bars(tab) == "1 at distance 0, 3 at distance 1"
+  tab.click("Chaining")
+  expect tab.is_visible("Links down the chain: 0.25 on average, and 1 at most.")
+}
+
+test "the comparison has each strategy's figures after the current operation" {
+  tab = open_empty()
+  enter(tab, "Add", "cat ant cod pig")
+  enter(tab, "Remove", "ant")
+  expect [3, 4, 5, 6, 7].map(number => column(tab, number))
+    == ["0.33 1.00 0.33", "1 3 1", "0 1 0", "1 1 4", "6 8 11"]
+  tab.click("Go to 3, add cod")
+  expect column(tab, 7) == "3 3 3" and tab.is_visible("After operation 3, add cod")
+}
+
+// The first slot's middle is 70 from the left, and the others follow at 108 each.
+fn place_of(tab: BrowserTab, word: Str) -> Text {
+  tab.attribute(css(".token", showing: word), "style") else ""
+}
+
+test "words are drawn in their slots, or hang from them, with their distances" {
+  tab = open_empty()
+  enter(tab, "Add", "cat pig ram")
+  expect tab.attribute(css(".cell.home"), "style") == "translate: 718px 62px;"
+  expect place_of(tab, "cat") == "translate: 718px 86px;"
+  expect place_of(tab, "ram") == "translate: 70px 86px;"
+  expect tab.texts(css(".token .distance")) == ["+1", "+2"] and tab.count(css(".hop")) == 2
+  tab.click("Chaining")
+  expect place_of(tab, "cat") == "translate: 718px 106px;"
+  expect place_of(tab, "ram") == "translate: 718px 202px;"
+}
+
+test "each step of a move takes one word from the old table, and shows its new hash" {
+  tab = open_empty()
+  tab.type("Fullness limit", "25")
+  enter(tab, "Add", "cat pig ant")
+  tab.type("Step", "3")
+  expect tab.texts(css(".token.old .word")) == ["cat", "pig"]
+  expect tab.count(css(".cell.old")) == 8 and tab.count(css(".cell")) == 24
+  tab.click("Next step")
+  expect tab.texts(css(".token.old .word")) == ["pig"]
+  expect tab.texts(css(".fullness p")) == ["2 in 16 slots · 12.5% full · grows past 4"]
+  tab.click("Next step")
+  expect tab.count(css(".token.old")) == 0 and tab.texts(css(".term b")) == ["110,990", "14"]
+}

@@ -1,0 +1,24 @@
+// How far a table's words sit from home.
+import ./steps { Entry }
+
+// The last bar of the histogram has every distance from this one up.
+pub const last_bar = 8
+
+pub fn bar_counts(entries: [Entry]) -> List<Int> {
+  claim result.size == last_bar + 1
+  claim every bar in 0..last_bar { result[bar] == entries.count(entry => entry.distance == bar) }
+
+  // No word is left out, however far it has gone.
+  claim result.sum() == entries.size
+
+  var counts = List.filled(last_bar + 1, 0)
+  for entry in entries { counts[min(entry.distance, last_bar)] += 1 }
+  counts
+}
+
+pub fn farthest(entries: [Entry]) -> Int { entries.map(entry => entry.distance).max() else 0 }
+
+pub fn average(entries: [Entry]) -> F64 {
+  if entries.is_empty() { return 0.0 }
+  F64(entries.sum(entry => entry.distance)) / F64(entries.size)
+}
