@@ -1,7 +1,7 @@
 // Typing words, changing the sequence and changing the table's settings.
 import test_tabs { css, role, wait }
 import ./app
-import ./reading { contents, enter, headline, listed_words, open_empty }
+import ./reading { contents, enter, finish, headline, listed_words, open_empty }
 
 with test_tabs
 
@@ -84,4 +84,29 @@ test "operations can be deleted down to none, and brought back" {
   expect headline(tab) == "An empty table"
   for _ in 0..4 { tab.click("Undo") }
   expect listed_words(tab) == "cat pig ram elm" and headline(tab) == "Hash “ram”"
+}
+
+test "the button finds words that really do land in one chain" {
+  tab = open_empty()
+  tab.click("Chaining")
+  tab.type("Try your own words", "owl")
+  tab.click("Find words that collide")
+  expect tab.texts(css(".collider li")) == ["bamboo", "banjo", "bear"]
+  expect tab.is_visible("At the end of the sequence, these share slot 4 of 8 with “owl”.")
+  tab.click("Find words that collide")
+  tab.click("Add all 4")
+  finish(tab)
+  expect contents(tab) == "8 slots: owl in 4, creek in 4, dog in 4, donkey in 4"
+  expect tab.count(css(".collider")) == 0
+}
+
+test "words on offer follow a change to the table" {
+  tab = open_empty()
+  enter(tab, "Add", "dog")
+  tab.click("Find words that collide")
+  expect tab.texts(css(".collider li")) == ["bamboo", "banjo", "bear"]
+  tab.type("Fullness limit", "25")
+  expect tab.texts(css(".collider li")) == ["creek", "donkey", "eel"]
+  expect tab.has_text(css(".collider"), "once the table grows to 16")
+    and tab.is_visible("Add all 3")
 }

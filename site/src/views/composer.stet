@@ -1,20 +1,42 @@
 // Where words are typed.
+import icons { Icon }
 import ../rules/plan { Mistake, Verb, read_words }
 import ../session
+import ./collider { Collider }
 
 pub view Composer() {
   var typed = ""
   var problem: Text? = none
 
-  fn submit(verb: Verb) {
-    append_words(verb, @typed) catch mistake {
-      @problem = mistake.message
-      Window.focus("words")
-      return
+  // The word that collisions were asked for, and how many times they've been asked for again.
+  var target: Text? = none
+  var round: Size = 0
+
+  fn append(verb: Verb, text: Str) -> Bool {
+    append_words(verb, text) catch mistake {
+      complain(mistake)
+      return false
     }
 
-    (@typed, @problem) = ("", none)
+    (@problem, @target) = (none, none)
     Window.scroll_into_view("board")
+    true
+  }
+
+  fn submit(verb: Verb) {
+    if append(verb, copy @typed) { @typed = "" }
+  }
+
+  fn look_for_collisions() {
+    words = read_words(@typed) catch mistake { return complain(mistake) }
+    word: Text = words.last() else session.turn?.operation.word else "cat"
+    @round = if @target == word { @round + 1 } else { 0 }
+    (@problem, @target) = (none, word)
+  }
+
+  fn complain(mistake: Mistake) {
+    @problem = mistake.message
+    Window.focus("words")
   }
 
   <section class="panel" aria-label="Your words">
@@ -37,6 +59,17 @@ pub view Composer() {
         <button type="button" on.click={submit(:remove)}>"Remove"</button>
       </div>
     </form>
+    <button on.click={look_for_collisions()}>
+      <Icon name={icons.merge}/>"Find words that collide"
+    </button>
+    if @target is some(word) {
+      <Collider
+        word={word}
+        round={@round}
+        on.add={_ = append(:add, value)}
+        on.close={@target = none}
+      />
+    }
   </section>
 }
 

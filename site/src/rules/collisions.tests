@@ -1,0 +1,35 @@
+import ./hash_table { LimitPercent }
+import ./plan { read_words }
+import ./steps { Step }
+
+type Stored = Int where 0 <= it <= 96
+
+test "the words are new, and collide both before and after they're added" (
+  stored: Stored,
+  limit: LimitPercent,
+  pick: u8,
+  round: u8,
+) {
+  var words = HashTable(:linear, 8, limit), steps = List<Step>()
+  for stem in dictionary.words().list()[..stored] { _ = words.add(stem, edit steps) }
+  word = dictionary.words().list()[pick]
+  first_size = words.slots.slot_count()
+
+  found = find_collisions(words, word, round)
+  expect found.others.size == 3 and read_words(found.others.join(" ")) == found.others
+  for added in found.to_add { expect words.add(added, edit steps) }
+  expect words.slots.slot_count() == found.later_slot_count and words.find(word, edit steps)
+  for size in [first_size, found.later_slot_count] {
+    expect found.others.all(other => home_of(other, size) == home_of(word, size))
+  }
+}
+
+// A hundred words at a limit of 25% take 512 slots.
+test "every slot of the largest table has enough words" {
+  var counts = List.filled(512, 0)
+  for number in 1..=last_number {
+    for word in numbered(number) { counts[home_of(word, 512)] += 1 }
+  }
+
+  expect (counts.min() else 0) > wanted
+}
