@@ -1,6 +1,7 @@
 import widgets/shortcuts
 import widgets/tooltips
 import ./views/board { BoardPanel }
+import ./views/code { CodePanel }
 import ./views/comparison { Comparison }
 import ./views/composer { Composer }
 import ./views/histogram { DistancePanel }
@@ -30,6 +31,7 @@ view Page() {
       </div>
       <div class="details">
         <DistancePanel/>
+        <CodePanel/>
         <Comparison/>
       </div>
     </main>

@@ -65,3 +65,14 @@ test "an arrow key on the tabs or the slider doesn't take a step as well" {
   tab.press_in("Step", "right")
   expect tab.is_visible("Step 4 of 5")
 }
+
+test "the Python follows the step, and can be seen whole" {
+  tab = open_tab("/")
+  expect tab.has_text(css(".excerpt"), "def home")
+  tab.click("Next step")
+  expect tab.has_text(css(".excerpt"), "def search")
+  tab.click("Whole program")
+  expect tab.has_text(css("dialog"), "class HashTable")
+  tab.click("Close")
+  expect tab.count(css("dialog")) == 0
+}

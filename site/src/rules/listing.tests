@@ -1,0 +1,39 @@
+import ./hash_table { LimitPercent }
+import ./plan { Plan, read_operations }
+import ./plans { Pick, crowded_plan }
+import ./run { Run }
+import ./slots { Strategy }
+
+test "a robbery lights the lines of the search, and then those that carry the loser on" {
+  turn = Run(Plan { operations: read_operations("add cat ant fox pig") }, :robin_hood).turns[3]
+  lit = List.filled_by(turn.steps.size, index => {
+    found = excerpt_for(turn, index)
+    "{found.code.words().list()[1]} {found.code.lines()[found.marked.0 - 1].trim()}"
+  })
+
+  expect lit == [
+    "home(self, h = 0",
+    "search(self, i = (i + 1) % len(self.slots)",
+    "search(self, if self.distance(self.slots[i], i) < far:",
+    "add(self, if (self.count + 1) / len(self.slots) > self.limit:",
+    "put(self, self.slots[i], word = word, other",
+    "put(self, i = (i + 1) % len(self.slots)",
+    "put(self, while self.slots[i] is not EMPTY:",
+    "put(self, self.slots[i] = word",
+    "add(self, self.count += 1",
+  ]
+}
+
+test "every step has lines in one function" (
+  choices: List<(Verb, Pick)>,
+  limit: LimitPercent,
+  strategy: Strategy,
+) {
+  for turn in Run(crowded_plan(choices, limit), strategy).turns {
+    for index in 0..turn.steps.size {
+      found = excerpt_for(turn, index)
+      expect found.code.starts_with("def ") and not found.code.contains("#:")
+      expect 1 < found.marked.0 <= found.marked.1 <= found.code.lines().size
+    }
+  }
+}
