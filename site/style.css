@@ -26,9 +26,8 @@ h1, h2, p { margin: 0; }
 
 .page { max-width: 86rem; margin-inline: auto; padding: 1rem 1.5rem 3rem; }
 
-.masthead { display: flex; flex-wrap: wrap; align-items: baseline; gap: 0.25rem 1rem; }
-.masthead h1 { font-size: 1.5rem; letter-spacing: -0.02em; }
-.masthead p { color: var(--muted-foreground); }
+.masthead { display: flex; flex-wrap: wrap; align-items: center; gap: 0.5rem 1rem; }
+.masthead h1 { min-width: 19rem; font-size: 1.5rem; letter-spacing: -0.02em; }
 
 .workbench {
   display: grid;
@@ -38,7 +37,7 @@ h1, h2, p { margin: 0; }
   margin-top: 0.8rem;
 }
 
-.workbench > #board { grid-area: board; }
+.showpiece { grid-area: board; }
 .sidebar { grid-area: sidebar; display: grid; gap: 1rem; }
 
 .details {

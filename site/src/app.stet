@@ -5,6 +5,7 @@ import ./views/code { CodePanel }
 import ./views/comparison { Comparison }
 import ./views/composer { Composer }
 import ./views/histogram { DistancePanel }
+import ./views/lesson_bar { LessonButtons, Question }
 import ./views/sequence { Sequence }
 import ./views/settings { Settings }
 import ./views/transport
@@ -20,10 +21,13 @@ view Page() {
   >
     <header class="masthead">
       <h1>"Inside a Hash Table"</h1>
-      <p>"Follow each insert, lookup and deletion, one slot at a time."</p>
+      <LessonButtons/>
     </header>
     <main class="workbench">
-      <BoardPanel/>
+      <div class="showpiece">
+        <Question/>
+        <BoardPanel/>
+      </div>
       <div class="sidebar">
         <Composer/>
         <Sequence/>

@@ -1,9 +1,35 @@
-import test_tabs { css, open_tab, wait }
+import test_tabs { BrowserTab, css, open_tab, wait }
+import ./reading { contents, enter, headline, listed_words, open_empty }
 
 with test_tabs
 
-test "stepping carries a word to its home slot, and back out of it" {
+fn open_at_start() -> BrowserTab {
+  tab = open_empty()
+  enter(tab, "Add", "cat bee")
+  tab.click("Go to 1, add cat")
+  tab
+}
+
+test "the page opens paused, just before a collision" {
   tab = open_tab("/")
+  wait(5s)
+  expect headline(tab) == "Hash “lamb”"
+  expect contents(tab) == "8 slots: bee in 2, yak in 3, dove in 4, ant in 7"
+}
+
+test "a lesson brings its question and its strategy, and Undo returns one's own words" {
+  tab = open_at_start()
+  tab.click("Play")
+  for _ in 0..2 { tab.click("Rich and poor") }
+  wait(5s)
+  expect headline(tab) == "Hash “oat”" and tab.texts(css("[aria-selected=true]")) == ["Robin Hood"]
+  expect tab.has_text(css(".question"), "What does Robin Hood hashing gain")
+  tab.click("Undo")
+  expect listed_words(tab) == "cat bee" and tab.count(css(".question")) == 0
+}
+
+test "stepping carries a word to its home slot, and back out of it" {
+  tab = open_at_start()
   expect tab.texts(css(".in-hand .word")) == ["cat"] and tab.texts(css(".home .index")) == ["6"]
   for _ in 0..3 { tab.click("Next step") }
   expect tab.attribute(css(".stage svg"), "aria-label") == "8 slots: cat in 6"
@@ -12,7 +38,7 @@ test "stepping carries a word to its home slot, and back out of it" {
 }
 
 test "the page shows how a word becomes a slot, and how full the table is" {
-  tab = open_tab("/")
+  tab = open_at_start()
   expect tab.texts(css(".letter small")) == ["99", "97", "116"]
   expect tab.texts(css(".term b")) == ["98,262", "6"]
   for _ in 0..3 { tab.click("Next step") }
@@ -21,7 +47,7 @@ test "the page shows how a word becomes a slot, and how full the table is" {
 }
 
 test "Play takes a step at a time, until it's paused or a step is taken by hand" {
-  tab = open_tab("/")
+  tab = open_at_start()
   tab.click("Play")
   wait(3100ms)
   expect tab.is_visible("Step 3 of 5")
@@ -35,7 +61,7 @@ test "Play takes a step at a time, until it's paused or a step is taken by hand"
 }
 
 test "playing stops at the end, and Replay starts over" {
-  tab = open_tab("/")
+  tab = open_at_start()
   tab.click("Fast")
   tab.click("Play")
   wait(60s)
@@ -45,7 +71,7 @@ test "playing stops at the end, and Replay starts over" {
 }
 
 test "the keys step and skip, across operations too" {
-  tab = open_tab("/")
+  tab = open_at_start()
   tab.press("left")
   tab.press("shift+right")
   expect tab.is_visible("Added “cat”")
@@ -58,7 +84,7 @@ test "the keys step and skip, across operations too" {
 }
 
 test "an arrow key on the tabs or the slider doesn't take a step as well" {
-  tab = open_tab("/")
+  tab = open_at_start()
   tab.press_in("Linear probing", "right")
   expect tab.texts(css("[aria-selected=true]")) == ["Robin Hood"] and tab.is_visible("Step 1 of 5")
   tab.type("Step", "2")
@@ -67,7 +93,7 @@ test "an arrow key on the tabs or the slider doesn't take a step as well" {
 }
 
 test "the Python follows the step, and can be seen whole" {
-  tab = open_tab("/")
+  tab = open_at_start()
   expect tab.has_text(css(".excerpt"), "def home")
   tab.click("Next step")
   expect tab.has_text(css(".excerpt"), "def search")

@@ -1,14 +1,15 @@
 // The plan that's open, and how far through it the person has got.
 import extra/undo
+import ./rules/bookmark { Bookmark }
 import ./rules/hash_table { FirstSlotCount, LimitPercent }
-import ./rules/plan { Operation, Plan, Verb, check_length, read_operations }
+import ./rules/lessons
+import ./rules/plan { Operation, Plan, Verb, check_length }
 import ./rules/run { Run, Turn }
 import ./rules/scene { Scene, board_of, scene_after }
 import ./rules/slots { Strategy }
 import ./rules/steps { Step }
 
-const sample =
-  read_operations("add cat bee dog ant hen pig; find ram; remove cat; find pig; add elm fox")
+const opening = lessons.all[0].start
 
 pub table Speed | label: Str | step_time: Duration | glide_ms: Int {
   slow          | "Slow"     | 3s                  | 600
@@ -16,18 +17,16 @@ pub table Speed | label: Str | step_time: Duration | glide_ms: Int {
   fast          | "Fast"     | 300ms               | 220
 }
 
-pub var open_plan = Plan { operations: sample }
-pub var strategy = Strategy.linear
+pub var open_plan = opening.saved_plan
+pub var strategy = opening.strategy
 pub var speed = Speed.normal
 pub var is_playing = false
 
 // The operation that's showing, and its step. Both count from 0.
-pub var turn_index = 0
+pub var turn_index = opening.turn_index
 pub var step_index = 0
 
 // Undo brings back a plan, and the place that had been reached in it.
-data Bookmark { saved_plan: Plan, strategy: Strategy, turn_index: Int, step_index: Int }
-
 var history = undo.History<Bookmark>.new()
 
 // One drag of the limit's slider makes many changes, which Undo takes back together.
@@ -153,21 +152,29 @@ pub fn replace_operations(operations: List<Operation>) {
   @open_plan.operations = operations
 }
 
+pub fn open(place: Bookmark) {
+  if place.saved_plan != @open_plan { remember() }
+  go_to(place)
+}
+
 pub fn undo_change() {
-  var place = bookmark()
-  if not @history.undo(edit place) { return }
+  var place = current_place()
+  if @history.undo(edit place) { go_to(place) }
+}
+
+fn go_to(place: Bookmark) {
   (@open_plan, @strategy) = (place.saved_plan, place.strategy)
   (@turn_index, @step_index) = (place.turn_index, place.step_index)
   (@is_playing, @is_sliding) = (false, false)
 }
 
 fn remember() {
-  place = bookmark()
+  place = current_place()
   @history.record(place)
   @is_sliding = false
 }
 
-fn bookmark() -> Bookmark {
+fn current_place() -> Bookmark {
   Bookmark {
     saved_plan: @open_plan,
     strategy: @strategy,
