@@ -38,7 +38,7 @@ h1, h2, p { margin: 0; }
 }
 
 .showpiece { grid-area: board; }
-.sidebar { grid-area: sidebar; display: grid; gap: 1rem; }
+.sidebar { grid-area: sidebar; position: sticky; top: 1rem; display: grid; gap: 1rem; }
 
 .details {
   grid-area: details;
@@ -66,7 +66,7 @@ h1, h2, p { margin: 0; }
 @media (max-width: 1060px) {
   .page { padding-inline: 0.75rem; }
   .workbench { grid-template: "board" "sidebar" "details" / minmax(0, 1fr); }
-  .sidebar { grid-template-columns: repeat(auto-fit, minmax(17rem, 1fr)); }
+  .sidebar { position: static; grid-template-columns: repeat(auto-fit, minmax(17rem, 1fr)); }
 }
 
 @media (max-width: 800px) {

@@ -21,11 +21,11 @@ test "the histogram counts the words at each distance" {
   expect bars(tab) == "3 at distance 0, 1 at distance 3"
   expect tab.texts(css(".distances .bar b")) == ["3", "1"]
   expect tab.attribute(css(".distances .heat-3 .bar"), "style") == "height: 33%;"
-  expect tab.is_visible("Slots past home: 0.75 on average, and 3 at most.")
+  expect tab.is_visible("Slots past home: 0.75 on average, 3 at most.")
   tab.click("Robin Hood")
   expect bars(tab) == "1 at distance 0, 3 at distance 1"
   tab.click("Chaining")
-  expect tab.is_visible("Links down the chain: 0.25 on average, and 1 at most.")
+  expect tab.is_visible("Links past the first: 0.25 on average, 1 at most.")
 }
 
 test "the comparison has each strategy's figures after the current operation" {
@@ -67,4 +67,20 @@ test "each step of a move takes one word from the old table, and shows its new h
   expect tab.texts(css(".fullness p")) == ["2 in 16 slots · 12.5% full · grows past 4"]
   tab.click("Next step")
   expect tab.count(css(".token.old")) == 0 and tab.texts(css(".term b")) == ["110,990", "14"]
+}
+
+test "both tables of the lesson on growing are in view at once" {
+  tab = open_empty()
+  tab.click("Growing")
+  tab.type("Step", "3")
+  expect tab.count(css(".token.old")) == 5
+  expect tab.bounding_box(css(".stage svg")).height <= tab.bounding_box(css(".stage")).height
+}
+
+test "the page fits a phone, even with the longest word" {
+  tab = open_empty()
+  tab.resize(360, 740)
+  enter(tab, "Add", "hippopotamus")
+  expect not tab.overflows_horizontally(css("html"))
+    and not tab.overflows_horizontally(css("#board"))
 }

@@ -64,7 +64,8 @@ fn Narrator.pass_word(self, spot: Spot) -> Remark {
   detail = match @strategy {
     :chaining => "Link {spot.link + 1} holds “{other.word}”, not “{@word}”. Follow the chain."
     :linear => "Slot {spot.slot} holds “{other.word}”, not “{@word}”. {@go_on(spot)}"
-    :robin_hood => "{@compare(spot)} “{other.word}” is no richer, so it stays. {@go_on(spot)}"
+    :robin_hood =>
+      "{@compare(spot)} “{other.word}” is no nearer to home, so it stays. {@go_on(spot)}"
   }
 
   Remark(headline, detail)

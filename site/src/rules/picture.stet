@@ -11,7 +11,7 @@ pub const link_pitch = 48
 const margin = 16
 const caption_height = 26
 
-// The word in hand travels in a lane above each row.
+// The word in hand travels in a lane above each row. None is in hand while the table grows.
 const lane_height = 46
 
 // A point is the middle of a part's top edge.
@@ -26,6 +26,7 @@ pub data Caption { key slot_count: Int, text: Text, y: Int }
 
 pub data Picture {
   is_chained: Bool,
+  is_growing: Bool,
   columns: Int,
   height: Int = margin,
   captions: List<Caption> = [],
@@ -42,7 +43,7 @@ pub fn Picture.cell_height(self) -> Int {
 }
 
 pub fn Picture.new(scene: Scene, is_chained: Bool, columns: Int) -> Picture {
-  var picture = Picture { is_chained, columns }
+  var picture = Picture { is_chained, is_growing: scene.old_board is not none, columns }
   if scene.old_board is some(smaller) {
     picture.add_caption("Old table", smaller)
     _ = picture.add_board(smaller, is_old: true)
@@ -50,6 +51,9 @@ pub fn Picture.new(scene: Scene, is_chained: Bool, columns: Int) -> Picture {
   }
 
   tops = picture.add_board(scene.board)
+
+  // A search looks past the end of a chain, into the next row's lane. The last row has none.
+  if is_chained and not picture.is_growing { picture.height += link_pitch }
   picture.trail = scene.trail.map(spot => picture.point_of(spot, tops))
   picture.focus = scene.focus.map(spot => picture.point_of(spot, tops))
   if scene.hand is some(hand) {
@@ -75,7 +79,7 @@ fn Picture.add_board(edit self, board: Board, is_old: Bool = false) -> List<Poin
   left = (@width() - (min(@columns, board.slot_count) - 1) * pitch) / 2
   var tops = List<Point>()
   for first in 0..board.slot_count by @columns {
-    if not is_old { @height += lane_height }
+    @height += if @is_growing { 4 } else { lane_height }
     for slot in first..min(first + @columns, board.slot_count) {
       at = Point { x: left + (slot - first) * pitch, y: @height }
       id = "{slot} of {board.slot_count}"
@@ -83,7 +87,7 @@ fn Picture.add_board(edit self, board: Board, is_old: Bool = false) -> List<Poin
       tops.push(at)
     }
 
-    @height += @cell_height() + @links_in_row(board, first, is_old) * link_pitch + margin
+    @height += @cell_height() + @links_in_row(board, first) * link_pitch + margin
   }
 
   for entry in board.entries {
@@ -94,12 +98,11 @@ fn Picture.add_board(edit self, board: Board, is_old: Bool = false) -> List<Poin
   tops
 }
 
-// A row has room for its longest chain, and for a search to look past the end of that.
-fn Picture.links_in_row(self, board: Board, first: Int, is_old: Bool) -> Int {
+// A row has room for its longest chain, or else for one link.
+fn Picture.links_in_row(self, board: Board, first: Int) -> Int {
   if not @is_chained { return 0 }
   in_row = board.entries.filter(entry => first <= entry.spot.slot < first + @columns)
-  longest = in_row.map(entry => entry.spot.link + 1).max() else 0
-  if is_old { longest } else { longest + 1 }
+  in_row.map(entry => entry.spot.link + 1).max() else 1
 }
 
 fn Picture.point_of(self, spot: Spot, tops: [Point]) -> Point {

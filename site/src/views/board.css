@@ -19,8 +19,11 @@ header {
 header :global([role="tablist"]) { border: none; box-shadow: none; }
 header :global([role="tab"]) { height: 3.1rem; color: var(--board-muted); font-size: 0.98rem; font-weight: 600; }
 header :global([role="tab"][aria-selected="true"]) { color: white; }
-.board :global([role="tabpanel"]) { margin: 0; padding: 0; }
+.board :global([role="tabpanel"]) { margin: 0; padding: 0 0 0.5rem; }
+
+.commentary { display: grid; grid-template-columns: minmax(20rem, 1fr) auto; gap: 0 1rem; padding: 0.9rem 1.25rem 0; }
 
 @media (max-width: 700px) {
+  .commentary { grid-template-columns: 1fr; padding-inline: 0.75rem; }
   header { display: grid; justify-content: stretch; padding: 0 0.75rem 0.75rem; }
 }

@@ -7,7 +7,12 @@ import ./stage { Stage }
 import ./transport { Transport }
 
 pub view BoardPanel() {
-  <section id="board" class="board dark" aria-label="The table">
+  <section
+    id="board"
+    class="board dark"
+    aria-label="The table"
+    style.--glide="{session.speed.glide_ms}ms"
+  >
     <header>
       <tabs.Tabs
         id="strategy"
@@ -21,10 +26,13 @@ pub view BoardPanel() {
       <Fullness/>
     </header>
     <tabs.Panel id="strategy">
-      <HashStrip/>
+      // The drawing's height varies, so it comes last, and the buttons stay under the pointer.
+      <Transport/>
+      <div class="commentary">
+        <Narration/>
+        <HashStrip/>
+      </div>
       <Stage shown={session.shown_scene} is_chained={session.strategy is :chaining}/>
-      <Narration/>
     </tabs.Panel>
-    <Transport/>
   </section>
 }

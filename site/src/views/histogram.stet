@@ -15,11 +15,11 @@ pub view DistancePanel() {
         "No words are in this table yet."
       } else {
         unit = if session.strategy is :chaining {
-          "Links down the chain"
+          "Links past the first"
         } else {
           "Slots past home"
         }
-        "{unit}: {average(@entries).to_fixed(2)} on average, and {farthest(@entries)} at most."
+        "{unit}: {average(@entries).to_fixed(2)} on average, {farthest(@entries)} at most."
       }
     </p>
   </section>

@@ -1,4 +1,5 @@
-nav { display: flex; flex-wrap: wrap; gap: 0.3rem; }
+nav { display: flex; flex-wrap: wrap; align-items: center; gap: 0.3rem; }
+nav span { margin-inline-end: 0.3rem; }
 nav button { border: 1px solid var(--border); border-radius: 1rem; }
 nav [aria-pressed="true"] { border-color: var(--primary); background: var(--primary); color: var(--primary-foreground); }
 
@@ -11,5 +12,6 @@ nav [aria-pressed="true"] { border-color: var(--primary); background: var(--prim
 }
 
 summary { display: flex; align-items: center; gap: 0.5rem; padding-block: 0.55rem; }
-summary span { margin-inline-start: auto; color: var(--primary-text); font-weight: 600; }
+summary b { flex: 1; }
+summary span { color: var(--primary-text); font-weight: 600; }
 .question p { max-width: 50rem; padding-bottom: 0.75rem; }

@@ -8,6 +8,7 @@ live open_lesson = lessons.all.first_where(
 
 pub view LessonButtons() {
   <nav aria-label="Lessons">
+    <span class="muted">"Lessons"</span>
     for lesson in lessons.all {
       <button
         class="small ghost"

@@ -8,15 +8,14 @@
   display: flex;
   flex-wrap: wrap;
   align-items: center;
-  justify-content: center;
-  gap: 0.4rem 0.8rem;
-  min-height: 4rem;
-  padding: 0.75rem 0.5rem 0.25rem;
+  place-content: start end;
+  gap: 0.2rem 0.6rem;
 }
 
 .hash-strip b { font: 700 1.1rem/1.3 var(--font-mono); }
 .hash-strip small { color: var(--board-muted); font-size: 0.7rem; }
 .letters { display: flex; flex-wrap: wrap; justify-content: center; gap: 2px; }
+.working { display: flex; align-items: center; gap: 0.6rem; }
 .letter, .term { display: grid; justify-items: center; }
 .result b { color: var(--board-accent); }
 
@@ -49,17 +48,17 @@
   rotate: 45deg;
 }
 
-/* It has room for the longest remark, so that the buttons below it stay still. */
-.narration { min-height: 5.6rem; padding: 0.4rem 1.25rem; text-align: center; }
+/* It has room for the longest remark, so that the drawing below it stays still. */
+.narration { min-height: 5.9rem; }
 .narration h2 { font-size: 1.2rem; }
-.narration p { max-width: 44rem; margin: 0.15rem auto 0; color: #d3daf5; font-size: 0.98rem; }
+.narration p { margin-top: 0.15rem; color: #d3daf5; font-size: 0.95rem; }
 
 @keyframes light-up { 30% { background: var(--board-accent); } }
 
 @media (max-width: 700px) {
-  .hash-strip { column-gap: 0.35rem; min-height: 6.6rem; }
+  .hash-strip { justify-content: center; }
   .hash-strip b { font-size: 0.95rem; }
-  .letters { flex-basis: 100%; }
-  .narration { min-height: 8rem; padding-inline: 0.75rem; }
+  .working { gap: 0.35rem; }
+  .narration { min-height: 7rem; }
   .narration p { font-size: 0.9rem; }
 }

@@ -44,10 +44,12 @@ view Sum(word: Text, slot_count: Int) {
       </span>
     }
   </span>
-  <span class="arrow">"h × {multiplier} + code"</span>
-  <span class="term"><b>{Int(hash_of(word)).with_commas()}</b><small>"32-bit hash"</small></span>
-  <span class="arrow">"mod {slot_count}"</span>
-  <span class="term result"><b>"{home_of(word, slot_count)}"</b><small>"home slot"</small></span>
+  <span class="working">
+    <span class="arrow">"h × {multiplier} + code"</span>
+    <span class="term"><b>{Int(hash_of(word)).with_commas()}</b><small>"32-bit hash"</small></span>
+    <span class="arrow">"mod {slot_count}"</span>
+    <span class="term result"><b>"{home_of(word, slot_count)}"</b><small>"home slot"</small></span>
+  </span>
 }
 
 pub view Narration() {

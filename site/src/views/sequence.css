@@ -1,4 +1,4 @@
-#operations { max-height: 17rem; margin-inline: -0.4rem; overflow-y: auto; scrollbar-width: thin; }
+#operations { max-height: 17.8rem; margin-inline: -0.4rem; overflow-y: auto; scrollbar-width: thin; }
 #operations p { padding-inline: 0.4rem; }
 ol { margin: 0; padding: 0; list-style: none; }
 

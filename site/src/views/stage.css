@@ -1,12 +1,21 @@
 .stage {
+  --room: max(26rem, 100dvh - 21rem);
+
   display: grid;
   align-content: safe center;
-  height: clamp(17rem, 42vh, 30rem);
+  min-height: 11.5rem;
+  max-height: var(--room);
   overflow-y: auto;
   scrollbar-width: thin;
 }
 
-svg { display: block; width: 100%; font-family: var(--font-mono); }
+/* A tall drawing shrinks to fit for as long as it can be read, and then scrolls. */
+svg {
+  display: block;
+  width: 100%;
+  max-height: max(var(--room), var(--least-height));
+  font-family: var(--font-mono);
+}
 
 .cell, .token, .focus {
   transition: translate var(--glide, 400ms) cubic-bezier(0.3, 0, 0.2, 1);

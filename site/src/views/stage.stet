@@ -32,7 +32,13 @@ pub view Stage(shown: Scene, is_chained: Bool) {
   }
 
   <div id="stage" class="stage">
-    <svg viewBox="0 0 {@drawing.width()} {@drawing.height}" role="img" aria-label={describe(shown)}>
+    <svg
+      key={@drawing.columns}
+      style.--least-height="{@drawing.height * 7 / 10}px"
+      viewBox="0 0 {@drawing.width()} {@drawing.height}"
+      role="img"
+      aria-label={describe(shown)}
+    >
       for caption in @drawing.captions {
         <text class="caption" x="20" y={caption.y + 14}>{caption.text}</text>
       }
@@ -44,7 +50,6 @@ pub view Stage(shown: Scene, is_chained: Bool) {
         />
       }
       if not is_chained { <Hops trail={@drawing.trail}/> }
-      for token in @drawing.tokens { <WordToken token={token} is_chained={is_chained}/> }
       if @drawing.focus is some(at) {
         <g class="focus" style.translate="{at.x}px {at.y}px">
           <rect
@@ -56,6 +61,7 @@ pub view Stage(shown: Scene, is_chained: Bool) {
           />
         </g>
       }
+      for token in @drawing.tokens { <WordToken token={token} is_chained={is_chained}/> }
     </svg>
   </div>
 }

@@ -3,8 +3,8 @@
   grid-template-columns: 1fr auto 1fr;
   align-items: center;
   gap: 0.5rem 1.25rem;
-  padding: 0.7rem 1.25rem;
-  border-top: 1px solid var(--board-line);
+  padding: 0.55rem 1.25rem;
+  border-bottom: 1px solid var(--board-line);
 }
 
 .scrubber {
