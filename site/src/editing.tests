@@ -110,3 +110,26 @@ test "words on offer follow a change to the table" {
   expect tab.has_text(css(".collider"), "once the table grows to 16")
     and tab.is_visible("Add all 3")
 }
+
+test "the whole sequence can be typed, and a mistake names its line" {
+  tab = open_empty()
+  tab.click("Edit")
+  tab.type("Operations", "add cat pig\ndrop cat")
+  tab.click("Use this sequence")
+  expect tab.texts(role(:alert)) == ["Line 2: Begin with add, find or remove, and not “drop”."]
+  tab.type("Operations", "add cat pig\nremove cat")
+  tab.click("Use this sequence")
+  finish(tab)
+  expect contents(tab) == "8 slots: pig in 7, a marker in 6"
+}
+
+test "an edit that's canceled changes nothing, and is forgotten" {
+  tab = open_empty()
+  enter(tab, "Add", "cat pig")
+  tab.click("Edit")
+  tab.type("Operations", "add dog")
+  tab.click("Cancel")
+  expect listed_words(tab) == "cat pig"
+  tab.click("Edit")
+  expect tab.value("Operations") == "add cat pig"
+}

@@ -147,7 +147,7 @@ pub fn delete_operation(index: Int) {
 }
 
 pub fn replace_operations(operations: List<Operation>) {
-  remember()
+  if operations != @open_plan.operations { remember() }
   go_to_turn(0)
   @open_plan.operations = operations
 }

@@ -3,8 +3,11 @@ import icons { Icon }
 import ../rules/plan { Operation }
 import ../session
 import ./scrolling { keep_in_view }
+import ./text_editor { TextEditor }
 
 pub view Sequence() {
+  var is_editing = false
+
   live operations = session.open_plan.operations
 
   task follow_current_row {
@@ -17,6 +20,7 @@ pub view Sequence() {
   <section class="panel" aria-label="Sequence">
     <header>
       <h2>"Sequence"</h2>
+      <button class="ghost small" on.click={@is_editing = true}>"Edit"</button>
       <button class="ghost small" disabled={not session.can_undo} on.click={session.undo_change()}>
         "Undo"
       </button>
@@ -36,6 +40,7 @@ pub view Sequence() {
         <p class="muted">"The words that you add, find and remove are listed here."</p>
       }
     </div>
+    if @is_editing { <TextEditor on.close={@is_editing = false}/> }
   </section>
 }
 
