@@ -28,6 +28,7 @@ h1, h2, p { margin: 0; }
 
 .masthead { display: flex; flex-wrap: wrap; align-items: center; gap: 0.5rem 1rem; }
 .masthead h1 { min-width: 19rem; font-size: 1.5rem; letter-spacing: -0.02em; }
+.share { margin-inline-start: auto; }
 
 .workbench {
   display: grid;
@@ -65,6 +66,8 @@ h1, h2, p { margin: 0; }
 
 @media (max-width: 1060px) {
   .page { padding-inline: 0.75rem; }
+  .masthead h1 { min-width: 0; }
+  .masthead nav { order: 1; width: 100%; }
   .workbench { grid-template: "board" "sidebar" "details" / minmax(0, 1fr); }
   .sidebar { position: static; grid-template-columns: repeat(auto-fit, minmax(17rem, 1fr)); }
 }

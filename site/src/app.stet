@@ -1,5 +1,9 @@
+import browser
+import icons { Icon }
 import widgets/shortcuts
+import widgets/toasts
 import widgets/tooltips
+import ./session
 import ./views/board { BoardPanel }
 import ./views/code { CodePanel }
 import ./views/comparison { Comparison }
@@ -9,6 +13,17 @@ import ./views/lesson_bar { LessonButtons, Question }
 import ./views/sequence { Sequence }
 import ./views/settings { Settings }
 import ./views/transport
+
+action copy_link() {
+  skip if running
+
+  session.save_address()
+  if await Clipboard.write("{window.origin}{Window.address()}") {
+    toasts.show("Copied a link to this operation.", kind: :success)
+  } else {
+    toasts.show("This browser wouldn’t copy it. The link is in the address bar.", kind: :warning)
+  }
+}
 
 view Page() {
   var listener = shortcuts.Listener()
@@ -22,6 +37,9 @@ view Page() {
     <header class="masthead">
       <h1>"Inside a Hash Table"</h1>
       <LessonButtons/>
+      <button class="ghost small share" on.click={copy_link()}>
+        <Icon name={icons.link}/>"Copy link"
+      </button>
     </header>
     <main class="workbench">
       <div class="showpiece">
@@ -40,5 +58,6 @@ view Page() {
       </div>
     </main>
     <tooltips.Tooltips/>
+    <toasts.ToastList/>
   </div>
 }

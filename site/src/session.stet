@@ -1,5 +1,6 @@
 // The plan that's open, and how far through it the person has got.
 import extra/undo
+import ./address
 import ./rules/bookmark { Bookmark }
 import ./rules/hash_table { FirstSlotCount, LimitPercent }
 import ./rules/lessons
@@ -9,21 +10,21 @@ import ./rules/scene { Scene, board_of, scene_after }
 import ./rules/slots { Strategy }
 import ./rules/steps { Step }
 
-const opening = lessons.all[0].start
-
 pub table Speed | label: Str | step_time: Duration | glide_ms: Int {
   slow          | "Slow"     | 3s                  | 600
   normal        | "Normal"   | 1500ms              | 450
   fast          | "Fast"     | 300ms               | 220
 }
 
-pub var open_plan = opening.saved_plan
-pub var strategy = opening.strategy
+var opening: Bookmark = address.read_place() else lessons.all[0].start
+
+pub var open_plan = @opening.saved_plan
+pub var strategy = @opening.strategy
 pub var speed = Speed.normal
 pub var is_playing = false
 
 // The operation that's showing, and its step. Both count from 0.
-pub var turn_index = opening.turn_index
+pub var turn_index = @opening.turn_index
 pub var step_index = 0
 
 // Undo brings back a plan, and the place that had been reached in it.
@@ -61,6 +62,16 @@ task play_steps {
   advance()
   if @is_at_end { @is_playing = false }
 }
+
+task keep_address {
+  restart on @open_plan, @strategy, @turn_index
+
+  // Browsers limit how often a page may change its address, so a burst of changes makes just one.
+  await sleep(400ms)
+  save_address()
+}
+
+pub fn save_address() { address.write_place(current_place()) }
 
 fn advance() {
   if @is_at_end { return }

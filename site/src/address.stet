@@ -1,0 +1,39 @@
+// Keeps the plan in the page's address, so that it outlasts a reload and can be sent to someone.
+import router
+import widgets/toasts
+import ./rules/bookmark { Bookmark }
+import ./rules/hash_table { FirstSlotCount, LimitPercent }
+import ./rules/plan { Plan, read_operations, write_operations }
+import ./rules/slots { Strategy }
+
+// This is none if the address has no plan, or one that can't be read.
+pub fn read_place() -> Bookmark? {
+  strategy = try Strategy.from_name(try router.query("table"))
+  slot_count = try FirstSlotCount.of(try number("slots"))
+  limit = try LimitPercent.of(try number("limit"))
+  operations = read_operations(router.query("do") else "") catch _ { return none }
+  position = try number("at")
+  if not 1 <= position <= max(operations.size, 1) { return none }
+  Bookmark {
+    saved_plan: Plan { operations, slot_count, limit },
+    strategy,
+    turn_index: position - 1,
+  }
+}
+
+fn number(name: Str) -> Int? { (try router.query(name)).to_int() }
+
+// The position comes last, so that a link which has been cut short is noticed.
+pub fn write_place(place: Bookmark) {
+  (slots, limit) = (place.saved_plan.slot_count, place.saved_plan.limit)
+  text = write_operations(place.saved_plan.operations, separator: ";")
+  router.replace(
+    "?table={place.strategy.name}&slots={slots}&limit={limit}&do={text}&at={place.turn_index + 1}"
+  )
+}
+
+task report_broken_link {
+  if router.query("table") is not none and read_place() is none {
+    toasts.show("That link couldn’t be read, so this is the first lesson.", kind: :warning)
+  }
+}

@@ -1,0 +1,43 @@
+import test_tabs { open_tab, wait }
+import ./app
+import ./reading { contents, enter, headline, listed_words, open_empty }
+
+with test_tabs
+
+test "a copied link opens the same operation, in the same table" {
+  tab = open_empty()
+  tab.click("Robin Hood")
+  tab.click("4 slots")
+  tab.type("Fullness limit", "100")
+  enter(tab, "Add", "cat ant pig café")
+  tab.click("Copy link")
+  link = tab.copied() else ""
+  expect link.starts_with("http")
+
+  friend = open_tab("/?{link.cut('?').1 else ""}", browser: "friend")
+  expect headline(friend) == "Hash “café”" and friend.value("Fullness limit") == "100"
+  expect contents(friend) == "4 slots: ant in 0, cat in 2, pig in 3"
+}
+
+test "a reload keeps the sequence, even an empty one" {
+  tab = open_empty()
+  wait(1s)
+  tab.reload()
+  expect headline(tab) == "An empty table"
+  enter(tab, "Add", "cat pig")
+  wait(1s)
+  tab.reload()
+  expect listed_words(tab) == "cat pig"
+}
+
+test "a broken link says so, and opens the first lesson" {
+  tab = open_tab(
+    each(
+      "/?table=linear&slots=8&limit=75&do=add%20ca",
+      "/?table=linear&slots=0&limit=75&do=add%20cat&at=1",
+      "/?table=linear&slots=8&limit=75&do=add%20cat&at=2",
+    )
+  )
+  expect tab.is_visible("That link couldn’t be read, so this is the first lesson.")
+  expect headline(tab) == "Hash “lamb”"
+}
