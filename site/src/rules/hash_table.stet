@@ -32,6 +32,7 @@ pub fn HashTable.new(
 pub fn HashTable.find(self, word: Str, edit steps: List<Step>) -> Bool {
   // Each stored word can be found, and no other can.
   claim result == (@slots.copies(word) > 0)
+  claim terminates
 
   @slots.search(word, edit steps) is :found(_)
 }
@@ -46,6 +47,7 @@ pub fn HashTable.add(edit self, word: Str, edit steps: List<Step>) -> Bool {
   // The table grows when a new word would take it past its limit, and only then.
   spec would_pass = old ((@word_count + 1) * 100 > @limit * @slots.slot_count())
   claim @slots.slot_count() == old @slots.slot_count() * if result and would_pass { 2 } else { 1 }
+  claim terminates
 
   search = @slots.search(word, edit steps)
   if search is :found(_) { return false }
@@ -68,6 +70,8 @@ pub fn HashTable.remove(edit self, word: Str, edit steps: List<Step>) -> Bool {
   claim every other: Text {
     @slots.copies(other) == if other == word { 0 } else { (old @slots).copies(other) }
   }
+
+  claim terminates
 
   :found(at) = @slots.search(word, edit steps) else return false
   @slots.erase(word, at, edit steps)

@@ -34,6 +34,10 @@ fn distance_at(word: Str, slot: Size, slot_count: SlotCount) -> Int {
   gap(home_of(word, slot_count), slot, slot_count)
 }
 
+spec fn distance_in(slots: [Text?], at: Int) -> Int {
+  if slots.get(at) is some(some(word)) { distance_at(word, at, slots.size) } else { 0 }
+}
+
 pub fn RobinHood.new(slot_count: SlotCount) -> RobinHood {
   claim result.slots.size == slot_count and result.word_count() == 0
   claim every word: Text { result.copies(word) == 0 }
@@ -152,13 +156,20 @@ pub fn RobinHood.erase(edit self, word: Str, slot: Int, edit steps: List<Step>) 
   steps.push(:take_out(Spot { slot }))
   @slots[slot] = none
   var hole = slot
+
+  // Each shift brings a word nearer to home, which is why the loop ends.
+  spec var distances = range_list(0, size).map(at => distance_in(@slots, at))
   loop {
     invariant @slots.size == size and 0 <= hole < size and @slots[hole] is none
     invariant is_orderly(@slots, hole)
+    invariant distances.size == size
+      and every at in 0..size { distances[at] == distance_in(@slots, at) }
     invariant words_in(@slots) == words_in(old @slots) - 1
     invariant every other: Text {
       copies_in(@slots, other) == copies_in(old @slots, other) - Int(other == word)
     }
+
+    decreases distances.sum()
 
     next = slot_after(hole, 1, size)
     if not (@slots[next] is some(follower) and distance_at(follower, next, size) > 0) {
@@ -168,6 +179,7 @@ pub fn RobinHood.erase(edit self, word: Str, slot: Int, edit steps: List<Step>) 
 
     steps.push(:shift_back(next, hole))
     @slots.swap(hole, next)
+    spec distances = distances.with_item_at(hole, distances[next] - 1).with_item_at(next, 0)
     hole = next
   }
 }
