@@ -1,0 +1,30 @@
+import test_tabs { css, open_tab }
+import ./app
+
+with test_tabs
+
+// The pairs "an", "bO" and "c0" have one hash, so all the words that are made of five do too.
+fn flood_word(number: Int) -> Text {
+  List.filled_by(5, place => "{["an", "bO", "c0"][number / 3.pow(place) % 3]}").join("")
+}
+
+test "the longest sequence, all in one cluster of the largest table" {
+  set_time_limit(2m)
+  words = List.filled_by(100, number => flood_word(number)).join(",")
+  tab = open_tab("/?table=linear&slots=4&limit=25&do=add,{words}&at=100")
+  tab.click("Finish one operation")
+  expect tab.texts(css(".fullness p")) == ["100 in 512 slots · 19.5% full · grows past 128"]
+  expect tab.is_visible("That took 100 probes.")
+  expect tab.is_visible("Slots past home: 49.50 on average, 99 at most.")
+
+  // The drawing has scrolled to the word that was added.
+  (stage, focus) = (tab.bounding_box(css(".stage")), tab.bounding_box(css(".focus")))
+  expect stage.y <= focus.y <= stage.y + stage.height
+}
+
+test "clicking and typing at random breaks nothing" {
+  set_time_limit(3m)
+  tab = open_tab("/")
+  tab.click(each("Collisions", "Rich and poor", "Growing"))
+  tab.run_random_steps(80)
+}
