@@ -48,7 +48,9 @@ fn check_word(word: Str) {
   }
 
   for letter in word.chars {
-    if not (unicode.is_word_char(letter) or letter is '-' | '\'' | '’') {
+    // An invisible character would make one word seem to be stored twice.
+    is_letter = unicode.is_word_char(letter) and not unicode.is_default_ignorable(letter)
+    if not (is_letter or letter is '-' | '\'' | '’') {
       fail Mistake { message: "“{word}” isn’t a word. Use letters and digits." }
     }
   }

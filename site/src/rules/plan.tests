@@ -5,6 +5,7 @@ expect read_words(" , ") == []
 expect read_words("cafe\u{301}") == ["caf\u{e9}"]
 expect read_words("abcdefghijkl don't") == ["abcdefghijkl", "don't"]
 expect read_words("abcdefghijklm") fails Mistake { .. }
+expect read_words("cat\u{200d}") fails Mistake { .. }
 expect read_words("cat;dog") fails Mistake { .. }
 
 expect labels("Add cat add\n\nfind cat; remove dog")
