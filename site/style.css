@@ -69,7 +69,8 @@ h1, h2, p { margin: 0; }
   .masthead h1 { min-width: 0; }
   .masthead nav { order: 1; width: 100%; }
   .workbench { grid-template: "board" "sidebar" "details" / minmax(0, 1fr); }
-  .sidebar { position: static; grid-template-columns: repeat(auto-fit, minmax(17rem, 1fr)); }
+  .sidebar { position: static; grid-template-columns: repeat(auto-fit, minmax(min(21rem, 100%), 1fr)); }
+  .sidebar > [aria-label="Sequence"] { grid-row: span 2; }
 }
 
 @media (max-width: 800px) {

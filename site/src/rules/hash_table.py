@@ -78,7 +78,7 @@ class LinearProbing(HashTable):
             if self.slots[i] == word:  #: linear.meet_word
                 return True, i  #: linear.meet_word
             if self.slots[i] is MARKER and spare is None:  #: pass_marker
-                spare = i  # remember the first marker  #: pass_marker
+                spare = i  # remember the first marker
             i = (i + 1) % len(self.slots)  #: linear.pass_word
         return False, spare  #: linear.finish_lap
 

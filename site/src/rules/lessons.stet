@@ -21,7 +21,8 @@ pub const all: List<Lesson> = [
     question: "Why can’t linear probing just empty a removed word’s slot?",
     answer: "A search stops at the first empty slot, so it would miss any word that had been pushed "
       + "past that one. A marker, or tombstone, says “keep going”. A new word can reuse it, but "
-      + "only once the search has shown that the word isn’t stored further along.",
+      + "only once the search has shown that the word isn’t stored further along. Here only "
+      + "words count toward the limit. Many real tables count markers too, and rebuild to clear them.",
     start: at(3, :linear, "add bee oat mint; remove oat; find mint; add mint jay"),
   },
   Lesson {
