@@ -97,6 +97,8 @@ test "the Python follows the step, and can be seen whole" {
   expect tab.has_text(css(".excerpt"), "def home")
   tab.click("Next step")
   expect tab.has_text(css(".excerpt"), "def search")
+  expect tab.texts(css(".excerpt [class*=mark]"))
+    == ["if self.slots[i] is EMPTY:", "return False, i if spare is None else spare"]
   tab.click("Whole program")
   expect tab.has_text(css("dialog"), "class HashTable")
   tab.click("Close")

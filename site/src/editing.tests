@@ -133,3 +133,11 @@ test "an edit that's canceled changes nothing, and is forgotten" {
   tab.click("Edit")
   expect tab.value("Operations") == "add cat pig"
 }
+
+test "deleting the operation that's showing goes on to the next" {
+  tab = open_empty()
+  enter(tab, "Add", "cat pig ram")
+  tab.click("Go to 2, add pig")
+  tab.click("Delete 2, add pig")
+  expect headline(tab) == "Hash “ram”"
+}

@@ -34,6 +34,9 @@ test "the comparison has each strategy's figures after the current operation" {
   enter(tab, "Remove", "ant")
   expect [3, 4, 5, 6, 7].map(number => column(tab, number))
     == ["0.33 1.00 0.33", "1 3 1", "0 1 0", "1 1 4", "6 8 11"]
+  expect [1, 2, 3].map(
+    row => tab.attribute(css("tbody tr:nth-child({row}) .histogram"), "aria-label") else ""
+  ) == [1, 3, 1].map(far => "2 at distance 0, 1 at distance {far}")
   tab.click("Go to 3, add cod")
   expect column(tab, 7) == "3 3 3" and tab.is_visible("After operation 3, add cod")
 }
@@ -83,4 +86,25 @@ test "the page fits a phone, even with the longest word" {
   enter(tab, "Add", "hippopotamus")
   expect not tab.overflows_horizontally(css("html"))
     and not tab.overflows_horizontally(css("#board"))
+}
+
+test "a displaced word is carried above the slot that's probed, and still counts as stored" {
+  tab = open_empty()
+  tab.click("Robin Hood")
+  enter(tab, "Add", "cat ant pig")
+  tab.type("Step", "5")
+  expect tab.texts(css(".in-hand")) == ["ant"] and place_of(tab, "ant") == "translate: 70px 16px;"
+  expect tab.attribute(css(".focus"), "style") == "translate: 70px 86px;"
+  expect tab.texts(css(".fullness b")) == ["3 in 8 slots"]
+  expect tab.attribute(css(".gauge .filled"), "style") == "width: 37.5%;"
+  expect tab.attribute(css(".gauge .limit"), "style") == "left: 75%;"
+}
+
+test "a marker is drawn where a word was removed, until another word takes the slot" {
+  tab = open_empty()
+  enter(tab, "Add", "cat pig")
+  enter(tab, "Remove", "pig")
+  expect tab.texts(css(".cell:has(.marker) .index")) == ["7"]
+  enter(tab, "Add", "ant")
+  expect tab.count(css(".marker")) == 0
 }
