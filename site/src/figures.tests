@@ -92,6 +92,8 @@ test "a displaced word is carried above the slot that's probed, and still counts
   tab = open_empty()
   tab.click("Robin Hood")
   enter(tab, "Add", "cat ant pig")
+  tab.type("Step", "2")
+  expect place_of(tab, "pig") == "translate: 826px 16px;"
   tab.type("Step", "5")
   expect tab.texts(css(".in-hand")) == ["ant"] and place_of(tab, "ant") == "translate: 70px 16px;"
   expect tab.attribute(css(".focus"), "style") == "translate: 70px 86px;"

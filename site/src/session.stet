@@ -30,7 +30,7 @@ pub var step_index = 0
 // Undo brings back a plan, and the place that had been reached in it.
 var history = undo.History<Bookmark>.new()
 
-// One drag of the limit's slider makes many changes, which Undo takes back together.
+// A drag of the slider makes many changes, so Undo takes back a run of changes to the limit as one.
 var is_sliding = false
 
 pub live can_undo = @history.can_undo()

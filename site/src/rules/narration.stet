@@ -37,7 +37,8 @@ fn Narrator.tell(self, step: Step) -> Remark {
     :place(spot) => @place(spot)
     :swap(slot) => Remark(
       "Rob the rich",
-      "“{@word}” takes slot {slot}. Now “{@resident(Spot { slot }).word}” needs a place, further along.",
+      "“{@word}” takes slot {slot}. "
+        + "Now “{@resident(Spot { slot }).word}” needs a place, further along.",
     )
     :take_out(spot) => @take_out(spot)
     :leave_marker(slot) => @leave_marker(slot)
@@ -50,7 +51,8 @@ fn Narrator.tell(self, step: Step) -> Remark {
       Remark("There’s room", "{@fullness()}, which is within the {@turn.start.limit}% limit.")
     :grow(size) => Remark(
       "Too full",
-      "{@fullness()}, which is past the {@turn.start.limit}% limit. First, every word moves to a table of {size}.",
+      "{@fullness()}, which is past the {@turn.start.limit}% limit. "
+        + "First, every word moves to a table of {size}.",
     )
     :move(word, from, journey) => @move(word, from, journey)
     :drop_old_table => @drop_old_table()
@@ -116,8 +118,10 @@ fn Narrator.leave_marker(self, slot: Int) -> Remark {
   beyond =
     board.entries.first_where(entry => board.distance(entry.word, Spot { slot }) < entry.distance)
   detail = match beyond {
-    some(entry) => "If slot {slot} were simply emptied, a search for “{entry.word}” would stop there and never reach it."
-    none => "No word relies on slot {slot} just now, but the table doesn’t stop to check. A marker is always safe."
+    some(entry) => "If slot {slot} were simply emptied, a search for “{entry.word}” would "
+      + "stop there and never reach it."
+    none => "No word relies on slot {slot} just now, but the table doesn’t stop to check. "
+      + "A marker is always safe."
   }
 
   Remark("Leave a marker", detail)

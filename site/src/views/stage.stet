@@ -118,10 +118,9 @@ view WordToken(token: Token, is_chained: Bool) {
 view Hops(trail: List<Point>) {
   for index in 1..trail.size {
     (from, to, drop) = (trail[index - 1], trail[index], token_height + 8)
-    <path
-      class="hop"
-      d="M {from.x} {from.y + drop} q 14 14 {pitch / 2} 14 M {to.x - pitch / 2} {to.y + drop + 14} q 32 0 44 -13 m -8 2 l 8 -2 l -1 8"
-    />
+    leaving = "M {from.x} {from.y + drop} q 14 14 {pitch / 2} 14"
+    arriving = "M {to.x - pitch / 2} {to.y + drop + 14} q 32 0 44 -13"
+    <path class="hop" d="{leaving} {arriving} m -8 2 l 8 -2 l -1 8"/>
   }
 }
 
