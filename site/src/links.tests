@@ -30,6 +30,15 @@ test "a reload keeps the sequence, even an empty one" {
   expect listed_words(tab) == "cat pig"
 }
 
+test "words with each kind of punctuation can be added, and outlast a reload" {
+  tab = open_empty()
+  enter(tab, "Add", "user_id a-b don't l’eau")
+  expect headline(tab) == "Added “l’eau”"
+  wait(1s)
+  tab.reload()
+  expect listed_words(tab) == "user_id a-b don't l’eau"
+}
+
 test "a broken link says so, and opens the first lesson" {
   tab = open_tab(
     each(

@@ -50,7 +50,7 @@ fn check_word(word: Str) {
   for letter in word.chars {
     // An invisible character would make one word seem to be stored twice.
     is_letter = unicode.is_word_char(letter) and not unicode.is_default_ignorable(letter)
-    if not (is_letter or letter is '-' | '\'' | '’') {
+    if not (is_letter or letter is '-' | '_' | '\'' | '’') {
       fail Mistake { message: "“{word}” isn’t a word. Use letters and digits." }
     }
   }
