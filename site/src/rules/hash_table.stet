@@ -1,4 +1,5 @@
-// A set of words that grows as it fills. The page's promises are the claims in this file.
+// A set of words that grows as it fills. The claims here are about one operation, and those in
+// run.stet are about a whole sequence.
 import ./hashing { SlotCount }
 import ./slots { Slots, Strategy }
 import ./steps { Step }
@@ -23,6 +24,7 @@ pub fn HashTable.new(
   slot_count: FirstSlotCount,
   limit: LimitPercent,
 ) -> HashTable {
+  claim result.slots.strategy() == strategy
   claim result.slots.slot_count() == slot_count and result.limit == limit
   claim every word: Text { result.slots.copies(word) == 0 }
 
@@ -40,6 +42,7 @@ pub fn HashTable.find(self, word: Str, edit steps: List<Step>) -> Bool {
 // Returns false if the word was already there.
 pub fn HashTable.add(edit self, word: Str, edit steps: List<Step>) -> Bool {
   claim result == ((old @slots).copies(word) == 0) and @limit == old @limit
+  claim @slots.strategy() == old @slots.strategy()
   claim every other: Text {
     @slots.copies(other) == if other == word { 1 } else { (old @slots).copies(other) }
   }
@@ -67,6 +70,7 @@ pub fn HashTable.add(edit self, word: Str, edit steps: List<Step>) -> Bool {
 pub fn HashTable.remove(edit self, word: Str, edit steps: List<Step>) -> Bool {
   claim result == ((old @slots).copies(word) > 0)
   claim @slots.slot_count() == old @slots.slot_count() and @limit == old @limit
+  claim @slots.strategy() == old @slots.strategy()
   claim every other: Text {
     @slots.copies(other) == if other == word { 0 } else { (old @slots).copies(other) }
   }
@@ -96,7 +100,7 @@ pub fn capacity(slot_count: SlotCount, limit: LimitPercent) -> Int { slot_count 
 fn doubled(smaller: Slots, edit steps: List<Step>) -> Slots {
   proved require smaller.word_count() <= smaller.slot_count()
   proved require every word: Text { smaller.copies(word) <= 1 }
-  claim result.slot_count() == 2 * smaller.slot_count()
+  claim result.strategy() == smaller.strategy() and result.slot_count() == 2 * smaller.slot_count()
   claim result.word_count() == smaller.word_count()
   claim every word: Text { result.copies(word) == smaller.copies(word) }
 
@@ -104,6 +108,7 @@ fn doubled(smaller: Slots, edit steps: List<Step>) -> Slots {
   steps.push(:grow(larger.slot_count()))
   entries = smaller.entries()
   for moved, entry in entries {
+    invariant larger.strategy() == smaller.strategy()
     invariant larger.slot_count() == 2 * smaller.slot_count() and larger.word_count() == moved
     invariant every word: Text {
       larger.copies(word) == entries[..moved].count(earlier => earlier.word == word)
@@ -120,7 +125,7 @@ fn doubled(smaller: Slots, edit steps: List<Step>) -> Slots {
 
 fn put_new(edit slots: Slots, word: Str, edit steps: List<Step>) {
   proved require slots.copies(word) == 0 and slots.word_count() < slots.slot_count()
-  claim slots.slot_count() == old slots.slot_count()
+  claim slots.strategy() == old slots.strategy() and slots.slot_count() == old slots.slot_count()
   claim slots.word_count() == old slots.word_count() + 1
   claim every other: Text {
     slots.copies(other) == (old slots).copies(other) + Int(other == word)

@@ -7,9 +7,54 @@ import ./steps { Step }
 // One operation, with the table that it began with and the steps that it took.
 pub data Turn { operation: Operation, start: HashTable, steps: List<Step> }
 
-pub data Run { turns: List<Turn>, end: HashTable }
+// Other files can't make or change one, so the claims of `Run.new` hold for any that the page has.
+pub type Run { pub readonly turns: List<Turn>, pub readonly end: HashTable }
+
+// Whether these operations add the word, and don't remove it afterward.
+spec fn is_kept(operations: [Operation], word: Str) -> Bool {
+  latest = operations.last() else return false
+  if latest.word == word and latest.verb is not :find { return latest.verb is :add }
+  is_kept(operations[..operations.size - 1], word)
+}
+
+spec fn holds_just(words: HashTable, operations: [Operation]) -> Bool {
+  every word: Text { words.slots.copies(word) == Int(is_kept(operations, word)) }
+}
+
+spec fn slots_needed_after(turn: Turn, limit: Int) -> Int {
+  size = turn.start.slots.slot_count()
+  is_insertion = turn.operation.verb is :add and turn.start.slots.copies(turn.operation.word) == 0
+  would_pass = (turn.start.slots.word_count() + 1) * 100 > limit * size
+  if is_insertion and would_pass { 2 * size } else { size }
+}
 
 pub fn Run.new(plan: Plan, strategy: Strategy) -> Run {
+  // It runs the operations that were asked for, in order, on the table that was asked for.
+  claim result.turns.size == plan.operations.size
+  claim every index, turn in result.turns { turn.operation == plan.operations[index] }
+  claim result.table_after(0).slots.slot_count() == plan.slot_count
+  claim every done in 0..=plan.operations.size {
+    result.table_after(done).slots.strategy() == strategy
+      and result.table_after(done).limit == plan.limit
+  }
+
+  // After every operation, each word that was added and not removed is there once, and no other is.
+  claim every done in 0..=plan.operations.size {
+    holds_just(result.table_after(done), plan.operations[..done])
+  }
+
+  // An operation finds its word just if that was added and not removed, whatever became of others.
+  claim every index, turn in result.turns {
+    turn.steps.last() == :finish(is_kept(plan.operations[..index], turn.operation.word))
+  }
+
+  // The table doubles when an insertion would pass the chosen limit, and else keeps its size.
+  claim every index, turn in result.turns {
+    result.table_after(index + 1).slots.slot_count() == slots_needed_after(turn, plan.limit)
+  }
+
+  claim terminates
+
   var words = HashTable(strategy, plan.slot_count, plan.limit), turns = List<Turn>()
   for operation in plan.operations {
     start = copy words
@@ -28,6 +73,10 @@ pub fn Run.new(plan: Plan, strategy: Strategy) -> Run {
 }
 
 // The table once this many operations are done.
-pub fn Run.table_after(self, done: Int) -> read HashTable {
+pub fn Run.table_after(self, done: Size) -> read HashTable {
+  claim if done < @turns.size { identical(result, @turns[done].start) }
+  claim if done == @turns.size { identical(result, @end) }
+  claim never panics
+
   if done < @turns.size { @turns[done].start } else { @end }
 }

@@ -90,6 +90,7 @@ pub fn Slots.search(self, word: Str, edit steps: List<Step>) -> Search {
 
 pub fn Slots.put(edit self, word: Str, at: Int, edit steps: List<Step>) {
   proved require @is_opening(word, at) and @word_count() < @slot_count()
+  claim @strategy() == old @strategy()
   claim @slot_count() == old @slot_count() and @word_count() == old @word_count() + 1
   claim every other: Text {
     @copies(other) == (old self).copies(other) + Int(other == word)
@@ -104,6 +105,7 @@ pub fn Slots.put(edit self, word: Str, at: Int, edit steps: List<Step>) {
 
 pub fn Slots.erase(edit self, word: Str, at: Int, edit steps: List<Step>) {
   proved require @is_at(word, at)
+  claim @strategy() == old @strategy()
   claim @slot_count() == old @slot_count() and @word_count() == old @word_count() - 1
   claim every other: Text {
     @copies(other) == (old self).copies(other) - Int(other == word)
