@@ -1,6 +1,6 @@
 // Separate chaining: each slot holds a list of all the words whose home it is.
 import ./hashing { SlotCount, home_of }
-import ./steps { Entry, Search, Spot, Step }
+import ./steps { Entry, Search, Spot, Step, probes_in }
 
 pub type Chaining { pub readonly chains: List<List<Text>> }
   claim @chains.size >= 1
@@ -26,12 +26,21 @@ pub spec fn Chaining.is_at(self, word: Str, link: Int) -> Bool {
   @chains[home_of(word, @chains.size)].get(link) == word
 }
 
+// An entry is in its home's chain, and its distance is the number of links before it.
+pub spec fn Chaining.has_entry(self, entry: Entry) -> Bool {
+  @is_at(entry.word, entry.spot.link)
+    and entry.spot.slot == home_of(entry.word, @chains.size)
+    and entry.distance == entry.spot.link
+}
+
 pub fn Chaining.search(self, word: Str, edit steps: List<Step>) -> Search {
   claim match result {
     :found(link) => @is_at(word, link) and @copies(word) > 0
     :opening(_) => @copies(word) == 0
     :no_room => false
   }
+
+  claim if result is :found(link) { probes_in(steps) == probes_in(old steps) + link + 1 }
 
   slot = home_of(word, @chains.size)
   steps.push(:go_home(slot))
@@ -74,6 +83,7 @@ pub fn Chaining.erase(edit self, word: Str, link: Int, edit steps: List<Step>) {
 pub fn Chaining.entries(self) -> List<Entry> {
   claim result.size == @word_count()
   claim every word: Text { result.count(entry => entry.word == word) == @copies(word) }
+  claim every entry in result { @has_entry(entry) }
 
   var entries = List<Entry>()
   for slot, chain in @chains {

@@ -2,7 +2,7 @@
 // run.stet are about a whole sequence.
 import ./hashing { SlotCount }
 import ./slots { Slots, Strategy }
-import ./steps { Step }
+import ./steps { Entry, Step, probes_in }
 
 // These two ranges leave room for at least one word, so one doubling is always enough.
 pub type LimitPercent = Int where 25 <= it <= 100
@@ -34,6 +34,12 @@ pub fn HashTable.new(
 pub fn HashTable.find(self, word: Str, edit steps: List<Step>) -> Bool {
   // Each stored word can be found, and no other can.
   claim result == (@slots.copies(word) > 0)
+  claim every entry: Entry {
+    if entry.word == word and @slots.has_entry(entry) {
+      probes_in(steps) == probes_in(old steps) + entry.distance + 1
+    }
+  }
+
   claim terminates
 
   @slots.search(word, edit steps) is :found(_)

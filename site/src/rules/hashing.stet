@@ -20,6 +20,13 @@ pub fn home_of(word: Str, slot_count: SlotCount) -> Int {
   Int(hash_of(word)) % slot_count
 }
 
+// Counting `distance` slots on from the word's home, within one lap, leads to `slot`. Claims use
+// this in place of `gap`, so that a mistake in that can't get into them too.
+pub spec fn is_past_home(word: Str, slot: Int, distance: Int, slot_count: SlotCount) -> Bool {
+  reached = home_of(word, slot_count) + distance
+  0 <= distance < slot_count and (reached == slot or reached == slot + slot_count)
+}
+
 // The slot that lies `distance` after `start`, within one lap.
 pub fn slot_after(start: Size, distance: Size, slot_count: Size) -> Int {
   if start + distance < slot_count { start + distance } else { start + distance - slot_count }

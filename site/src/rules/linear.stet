@@ -1,7 +1,7 @@
 // Linear probing: a word whose home is taken goes in the next free slot. Removing a word leaves a
 // marker, so that searches still get through to the words beyond it.
-import ./hashing { SlotCount, gap, home_of, slot_after }
-import ./steps { Entry, Search, Spot, Step }
+import ./hashing { SlotCount, gap, home_of, is_past_home, slot_after }
+import ./steps { Entry, Search, Spot, Step, probes_in }
 
 pub type Slot = empty | marker | holding(word: Text)
 
@@ -38,6 +38,13 @@ pub spec fn Linear.is_at(self, word: Str, at: Int) -> Bool {
   0 <= at < @slots.size and @slots[at].holds(word)
 }
 
+// An entry's distance is the number of slots from its home to the one that holds it.
+pub spec fn Linear.has_entry(self, entry: Entry) -> Bool {
+  @is_at(entry.word, entry.spot.slot)
+    and entry.spot.link == 0
+    and is_past_home(entry.word, entry.spot.slot, entry.distance, @slots.size)
+}
+
 pub spec fn Linear.is_opening(self, word: Str, at: Int) -> Bool {
   0 <= at < @slots.size and @slots[at] is not :holding(_) and is_reachable(@slots, word, at)
 }
@@ -51,10 +58,15 @@ pub fn Linear.search(self, word: Str, edit steps: List<Step>) -> Search {
     :no_room => @word_count() == @slots.size and @copies(word) == 0
   }
 
+  claim if result is :found(at) {
+    is_past_home(word, at, probes_in(steps) - probes_in(old steps) - 1, @slots.size)
+  }
+
   home = home_of(word, @slots.size)
   steps.push(:go_home(home))
   var first_marker: Int? = none
   for distance in 0..@slots.size {
+    invariant probes_in(steps) == probes_in(old steps) + distance
     invariant every passed, slot in @slots {
       if gap(home, passed, @slots.size) < distance {
         slot is not :empty
@@ -112,6 +124,7 @@ pub fn Linear.erase(edit self, word: Str, slot: Int, edit steps: List<Step>) {
 pub fn Linear.entries(self) -> List<Entry> {
   claim result.size == @word_count()
   claim every word: Text { result.count(entry => entry.word == word) == @copies(word) }
+  claim every entry in result { @has_entry(entry) }
 
   var entries = List<Entry>()
   for slot, contents in @slots {

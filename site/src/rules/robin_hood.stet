@@ -1,8 +1,8 @@
 // Robin Hood hashing: linear probing in which a word that's far from home ("poor") takes the slot
 // of one that's nearer to its own ("rich"). Removing a word shifts the next ones back, so there are
 // no markers.
-import ./hashing { SlotCount, gap, home_of, slot_after }
-import ./steps { Entry, Search, Spot, Step }
+import ./hashing { SlotCount, gap, home_of, is_past_home, slot_after }
+import ./steps { Entry, Search, Spot, Step, probes_in }
 
 pub type RobinHood { pub readonly slots: List<Text?> }
   claim @slots.size >= 1
@@ -57,6 +57,13 @@ pub spec fn RobinHood.is_at(self, word: Str, at: Int) -> Bool {
   0 <= at < @slots.size and @slots[at] == word
 }
 
+// An entry's distance is the number of slots from its home to the one that holds it.
+pub spec fn RobinHood.has_entry(self, entry: Entry) -> Bool {
+  @is_at(entry.word, entry.spot.slot)
+    and entry.spot.link == 0
+    and is_past_home(entry.word, entry.spot.slot, entry.distance, @slots.size)
+}
+
 pub spec fn RobinHood.is_opening(self, word: Str, at: Int) -> Bool {
   0 <= at < @slots.size and is_reachable(@slots, word, at, no_hole)
 }
@@ -69,9 +76,14 @@ pub fn RobinHood.search(self, word: Str, edit steps: List<Step>) -> Search {
     :no_room => @word_count() == @slots.size and @copies(word) == 0
   }
 
+  claim if result is :found(at) {
+    is_past_home(word, at, probes_in(steps) - probes_in(old steps) - 1, @slots.size)
+  }
+
   home = home_of(word, @slots.size)
   steps.push(:go_home(home))
   for distance in 0..@slots.size {
+    invariant probes_in(steps) == probes_in(old steps) + distance
     invariant every passed in 0..@slots.size {
       so_far = distance_at(word, passed, @slots.size)
       if so_far < distance {
@@ -187,6 +199,7 @@ pub fn RobinHood.erase(edit self, word: Str, slot: Int, edit steps: List<Step>) 
 pub fn RobinHood.entries(self) -> List<Entry> {
   claim result.size == @word_count()
   claim every word: Text { result.count(entry => entry.word == word) == @copies(word) }
+  claim every entry in result { @has_entry(entry) }
 
   var entries = List<Entry>()
   for slot, contents in @slots {

@@ -2,7 +2,7 @@
 import ./hash_table { HashTable }
 import ./plan { Operation, Plan }
 import ./slots { Strategy }
-import ./steps { Step }
+import ./steps { Entry, Step, probes_in }
 
 // One operation, with the table that it began with and the steps that it took.
 pub data Turn { operation: Operation, start: HashTable, steps: List<Step> }
@@ -51,6 +51,17 @@ pub fn Run.new(plan: Plan, strategy: Strategy) -> Run {
   // The table doubles when an insertion would pass the chosen limit, and else keeps its size.
   claim every index, turn in result.turns {
     result.table_after(index + 1).slots.slot_count() == slots_needed_after(turn, plan.limit)
+  }
+
+  // Finding a stored word takes one probe more than its distance.
+  claim every turn in result.turns {
+    every entry: Entry {
+      if turn.operation.verb is :find
+          and turn.operation.word == entry.word
+          and turn.start.slots.has_entry(entry) {
+        probes_in(turn.steps) == entry.distance + 1
+      }
+    }
   }
 
   claim terminates

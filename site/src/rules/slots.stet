@@ -4,7 +4,7 @@ import ./chaining { Chaining }
 import ./hashing { SlotCount }
 import ./linear { Linear }
 import ./robin_hood { RobinHood }
-import ./steps { Entry, Search, Step }
+import ./steps { Entry, Search, Step, probes_in }
 
 pub table Strategy | label: Str {
   chaining         | "Chaining"
@@ -66,6 +66,15 @@ pub spec fn Slots.is_at(self, word: Str, at: Int) -> Bool {
   }
 }
 
+// The entry's word really is at its spot, and at that distance from home.
+pub spec fn Slots.has_entry(self, entry: Entry) -> Bool {
+  match self {
+    :chaining(it) => it.has_entry(entry)
+    :linear(it) => it.has_entry(entry)
+    :robin_hood(it) => it.has_entry(entry)
+  }
+}
+
 pub spec fn Slots.is_opening(self, word: Str, at: Int) -> Bool {
   match self {
     :chaining(_) => true
@@ -79,6 +88,12 @@ pub fn Slots.search(self, word: Str, edit steps: List<Step>) -> Search {
     :found(at) => @is_at(word, at) and @copies(word) > 0
     :opening(at) => @is_opening(word, at) and @copies(word) == 0
     :no_room => @word_count() == @slot_count() and @copies(word) == 0
+  }
+
+  claim every entry: Entry {
+    if entry.word == word and @has_entry(entry) and @copies(word) <= 1 {
+      probes_in(steps) == probes_in(old steps) + entry.distance + 1
+    }
   }
 
   match self {
@@ -122,6 +137,7 @@ pub fn Slots.erase(edit self, word: Str, at: Int, edit steps: List<Step>) {
 pub fn Slots.entries(self) -> List<Entry> {
   claim result.size == @word_count()
   claim every word: Text { result.count(entry => entry.word == word) == @copies(word) }
+  claim every entry in result { @has_entry(entry) }
 
   match self {
     :chaining(it) => it.entries()

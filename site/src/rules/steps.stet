@@ -33,7 +33,18 @@ pub type Step =
   | finish(was_there: Bool)
 
 // A probe is one look at a slot or a link, whatever is found there.
+pub spec fn probes_in(steps: [Step]) -> Int {
+  steps.sum(step => match step {
+    :move(_, _, journey) => probes_in(journey)
+    :pass_word(_) | :pass_marker(_) | :meet_word(_) | :meet_empty(_) | :meet_richer(_) => 1
+    :shift_back(_, _) | :stop_shifting(_) => 1
+    else => 0
+  })
+}
+
 pub fn count_probes(steps: [Step]) -> Int {
+  claim result == probes_in(steps)
+
   steps.sum(step => match step {
     :pass_word(_) | :pass_marker(_) | :meet_word(_) | :meet_empty(_) | :meet_richer(_) => 1
     :shift_back(_, _) | :stop_shifting(_) => 1
