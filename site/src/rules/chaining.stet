@@ -33,6 +33,17 @@ pub spec fn Chaining.has_entry(self, entry: Entry) -> Bool {
     and entry.distance == entry.spot.link
 }
 
+// The word has joined the end of its home's chain, and nothing else has changed.
+pub spec fn Chaining.has_placed(self, word: Str, earlier: Chaining) -> Bool {
+  @chains.size == earlier.chains.size and every slot, chain in earlier.chains {
+    if slot == home_of(word, @chains.size) {
+      @chains[slot] == chain + [word]
+    } else {
+      @chains[slot] == chain
+    }
+  }
+}
+
 pub fn Chaining.search(self, word: Str, edit steps: List<Step>) -> Search {
   claim match result {
     :found(link) => @is_at(word, link) and @copies(word) > 0
@@ -58,6 +69,7 @@ pub fn Chaining.search(self, word: Str, edit steps: List<Step>) -> Search {
 }
 
 pub fn Chaining.put(edit self, word: Str, edit steps: List<Step>) {
+  claim @has_placed(word, old self)
   claim @chains.size == old @chains.size and @word_count() == old @word_count() + 1
   claim every other: Text {
     @copies(other) == (old self).copies(other) + Int(other == word)

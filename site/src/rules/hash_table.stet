@@ -56,6 +56,8 @@ pub fn HashTable.add(edit self, word: Str, edit steps: List<Step>) -> Bool {
   // The table grows when a new word would take it past its limit, and only then.
   spec would_pass = old ((@word_count + 1) * 100 > @limit * @slots.slot_count())
   claim @slots.slot_count() == old @slots.slot_count() * if result and would_pass { 2 } else { 1 }
+  claim if result and not would_pass { @slots.has_placed(word, old @slots) }
+  claim if not result { identical(self, old self) }
   claim terminates
 
   search = @slots.search(word, edit steps)
@@ -75,6 +77,7 @@ pub fn HashTable.add(edit self, word: Str, edit steps: List<Step>) -> Bool {
 // Returns false if the word wasn't there.
 pub fn HashTable.remove(edit self, word: Str, edit steps: List<Step>) -> Bool {
   claim result == ((old @slots).copies(word) > 0)
+  claim if not result { identical(self, old self) }
   claim @slots.slot_count() == old @slots.slot_count() and @limit == old @limit
   claim @slots.strategy() == old @slots.strategy()
   claim every other: Text {
@@ -131,6 +134,7 @@ fn doubled(smaller: Slots, edit steps: List<Step>) -> Slots {
 
 fn put_new(edit slots: Slots, word: Str, edit steps: List<Step>) {
   proved require slots.copies(word) == 0 and slots.word_count() < slots.slot_count()
+  claim slots.has_placed(word, old slots)
   claim slots.strategy() == old slots.strategy() and slots.slot_count() == old slots.slot_count()
   claim slots.word_count() == old slots.word_count() + 1
   claim every other: Text {

@@ -20,8 +20,7 @@ pub fn home_of(word: Str, slot_count: SlotCount) -> Int {
   Int(hash_of(word)) % slot_count
 }
 
-// Counting `distance` slots on from the word's home, within one lap, leads to `slot`. Claims use
-// this in place of `gap`, so that a mistake in that can't get into them too.
+// Counting `distance` slots on from the word's home, within one lap, leads to `slot`.
 pub spec fn is_past_home(word: Str, slot: Int, distance: Int, slot_count: SlotCount) -> Bool {
   reached = home_of(word, slot_count) + distance
   0 <= distance < slot_count and (reached == slot or reached == slot + slot_count)
@@ -34,5 +33,9 @@ pub fn slot_after(start: Size, distance: Size, slot_count: Size) -> Int {
 
 // How many steps forward it takes to get from one slot to another.
 pub fn gap(from: Size, to: Size, slot_count: Size) -> Int {
+  claim if from < slot_count and to < slot_count {
+    0 <= result < slot_count and (from + result == to or from + result == to + slot_count)
+  }
+
   if from <= to { to - from } else { slot_count - from + to }
 }

@@ -45,8 +45,20 @@ pub spec fn Linear.has_entry(self, entry: Entry) -> Bool {
     and is_past_home(entry.word, entry.spot.slot, entry.distance, @slots.size)
 }
 
+// It's the first slot from the word's home that has no word, whether that's a marker or empty.
 pub spec fn Linear.is_opening(self, word: Str, at: Int) -> Bool {
-  0 <= at < @slots.size and @slots[at] is not :holding(_) and is_reachable(@slots, word, at)
+  if not (0 <= at < @slots.size and @slots[at] is not :holding(_)) { return false }
+  home = home_of(word, @slots.size)
+  every passed, slot in @slots {
+    if gap(home, passed, @slots.size) < gap(home, at, @slots.size) { slot is :holding(_) }
+  }
+}
+
+// The word has taken its opening, and no other slot has changed.
+pub spec fn Linear.has_placed(self, word: Str, earlier: Linear) -> Bool {
+  any at in 0..earlier.slots.size {
+    earlier.is_opening(word, at) and @slots == earlier.slots.with_item_at(at, :holding(word))
+  }
 }
 
 // The first marker is the best opening, but the search has to go on past it, or a word that's
@@ -101,6 +113,7 @@ pub fn Linear.search(self, word: Str, edit steps: List<Step>) -> Search {
 
 pub fn Linear.put(edit self, word: Str, slot: Int, edit steps: List<Step>) {
   proved require @is_opening(word, slot)
+  claim @has_placed(word, old self)
   claim @slots.size == old @slots.size and @word_count() == old @word_count() + 1
   claim every other: Text {
     @copies(other) == (old self).copies(other) + Int(other == word)
@@ -112,6 +125,7 @@ pub fn Linear.put(edit self, word: Str, slot: Int, edit steps: List<Step>) {
 
 pub fn Linear.erase(edit self, word: Str, slot: Int, edit steps: List<Step>) {
   proved require @is_at(word, slot)
+  claim @slots == (old @slots).with_item_at(slot, :marker)
   claim @slots.size == old @slots.size and @word_count() == old @word_count() - 1
   claim every other: Text {
     @copies(other) == (old self).copies(other) - Int(other == word)
@@ -137,6 +151,8 @@ pub fn Linear.entries(self) -> List<Entry> {
 }
 
 pub fn Linear.markers(self) -> List<Int> {
+  claim every slot: Int { result.has(slot) == (@slots.get(slot) == :marker) }
+
   var markers = List<Int>()
   for slot, contents in @slots {
     if contents is :marker { markers.push(slot) }

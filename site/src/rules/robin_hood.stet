@@ -31,6 +31,8 @@ spec fn is_reachable(slots: [Text?], word: Str, at: Int, hole: Int) -> Bool {
 }
 
 fn distance_at(word: Str, slot: Size, slot_count: SlotCount) -> Int {
+  claim if slot < slot_count { is_past_home(word, slot, result, slot_count) }
+
   gap(home_of(word, slot_count), slot, slot_count)
 }
 
@@ -66,6 +68,17 @@ pub spec fn RobinHood.has_entry(self, entry: Entry) -> Bool {
 
 pub spec fn RobinHood.is_opening(self, word: Str, at: Int) -> Bool {
   0 <= at < @slots.size and is_reachable(@slots, word, at, no_hole)
+}
+
+// A word has lost its slot only to one that's farther from home there. So on a tie, it has stayed.
+pub spec fn yields_only_to_poorer(earlier: [Text?], later: [Text?]) -> Bool {
+  every at, slot in earlier {
+    if slot is some(resident) {
+      later.get(at) is some(some(holder))
+        and (holder == resident
+          or distance_at(holder, at, earlier.size) > distance_at(resident, at, earlier.size))
+    }
+  }
 }
 
 // A search can stop at a richer word, since the one that it's after would have taken that slot.
@@ -119,6 +132,7 @@ pub fn RobinHood.search(self, word: Str, edit steps: List<Step>) -> Search {
 // Carries the word forward from its opening, swapping it for any richer one, until a slot is empty.
 pub fn RobinHood.put(edit self, word: Str, opening: Int, edit steps: List<Step>) {
   proved require @is_opening(word, opening) and @word_count() < @slots.size
+  claim yields_only_to_poorer(old @slots, @slots)
   claim @slots.size == old @slots.size and @word_count() == old @word_count() + 1
   claim every other: Text {
     @copies(other) == (old self).copies(other) + Int(other == word)
@@ -130,6 +144,7 @@ pub fn RobinHood.put(edit self, word: Str, opening: Int, edit steps: List<Step>)
   while @slots[slot] is some(resident) {
     invariant @slots.size == size and 0 <= slot < size and @slots[empty] is none
     invariant is_orderly(@slots, no_hole) and is_reachable(@slots, carried, slot, no_hole)
+    invariant yields_only_to_poorer(old @slots, @slots)
     invariant words_in(@slots) == words_in(old @slots)
     invariant every other: Text {
       copies_in(@slots, other) + Int(other == carried)

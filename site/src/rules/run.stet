@@ -21,11 +21,14 @@ spec fn holds_just(words: HashTable, operations: [Operation]) -> Bool {
   every word: Text { words.slots.copies(word) == Int(is_kept(operations, word)) }
 }
 
+spec fn is_insertion(turn: Turn) -> Bool {
+  turn.operation.verb is :add and turn.start.slots.copies(turn.operation.word) == 0
+}
+
 spec fn slots_needed_after(turn: Turn, limit: Int) -> Int {
   size = turn.start.slots.slot_count()
-  is_insertion = turn.operation.verb is :add and turn.start.slots.copies(turn.operation.word) == 0
   would_pass = (turn.start.slots.word_count() + 1) * 100 > limit * size
-  if is_insertion and would_pass { 2 * size } else { size }
+  if is_insertion(turn) and would_pass { 2 * size } else { size }
 }
 
 pub fn Run.new(plan: Plan, strategy: Strategy) -> Run {
@@ -51,6 +54,15 @@ pub fn Run.new(plan: Plan, strategy: Strategy) -> Run {
   // The table doubles when an insertion would pass the chosen limit, and else keeps its size.
   claim every index, turn in result.turns {
     result.table_after(index + 1).slots.slot_count() == slots_needed_after(turn, plan.limit)
+  }
+
+  // A new word that fits joins the end of its chain, or reuses the first marker that it passed, or
+  // displaces only richer words. `put_new` claims the same of each move to a larger table.
+  claim every index, turn in result.turns {
+    later = result.table_after(index + 1).slots
+    if is_insertion(turn) and later.slot_count() == turn.start.slots.slot_count() {
+      later.has_placed(turn.operation.word, turn.start.slots)
+    }
   }
 
   // Finding a stored word takes one probe more than its distance.

@@ -3,7 +3,7 @@
 import ./chaining { Chaining }
 import ./hashing { SlotCount }
 import ./linear { Linear }
-import ./robin_hood { RobinHood }
+import ./robin_hood { RobinHood, yields_only_to_poorer }
 import ./steps { Entry, Search, Step, probes_in }
 
 pub table Strategy | label: Str {
@@ -83,6 +83,15 @@ pub spec fn Slots.is_opening(self, word: Str, at: Int) -> Bool {
   }
 }
 
+// The word was added to `earlier` by that strategy's rule about who gets which place.
+pub spec fn Slots.has_placed(self, word: Str, earlier: Slots) -> Bool {
+  match self {
+    :chaining(it) => earlier is :chaining(was) and it.has_placed(word, was)
+    :linear(it) => earlier is :linear(was) and it.has_placed(word, was)
+    :robin_hood(it) => earlier is :robin_hood(was) and yields_only_to_poorer(was.slots, it.slots)
+  }
+}
+
 pub fn Slots.search(self, word: Str, edit steps: List<Step>) -> Search {
   claim match result {
     :found(at) => @is_at(word, at) and @copies(word) > 0
@@ -105,6 +114,7 @@ pub fn Slots.search(self, word: Str, edit steps: List<Step>) -> Search {
 
 pub fn Slots.put(edit self, word: Str, at: Int, edit steps: List<Step>) {
   proved require @is_opening(word, at) and @word_count() < @slot_count()
+  claim @has_placed(word, old self)
   claim @strategy() == old @strategy()
   claim @slot_count() == old @slot_count() and @word_count() == old @word_count() + 1
   claim every other: Text {
