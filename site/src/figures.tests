@@ -72,6 +72,29 @@ test "each step of a move takes one word from the old table, and shows its new h
   expect tab.count(css(".token.old")) == 0 and tab.texts(css(".term b")) == ["110,990", "14"]
 }
 
+test "each word is drawn once at every step of a move, and the new one waits for its end" {
+  tab = open_empty()
+  tab.click("Robin Hood")
+  tab.click("4 slots")
+  tab.type("Fullness limit", "50")
+  enter(tab, "Add", "cat ant pig")
+  tab.click("Go to 3, add pig")
+
+  // A frame has the words in the old table, in the table, and in hand.
+  var frames = List<Text>()
+  while not tab.is_disabled("Next step") {
+    kinds = [css(".old .word"), css(".token:not(.old, .in-hand) .word"), css(".in-hand .word")]
+    frame = kinds.map(kind => tab.texts(kind).join(" ")).join("|")
+    if frames.last() != frame { frames.push(frame) }
+    tab.click("Next step")
+  }
+
+  expect frames == [
+    "|ant cat|pig", "ant cat||", "ant|cat|", "|ant cat|", "|ant cat|pig", "|cat pig|ant",
+    "|ant cat pig|",
+  ]
+}
+
 test "both tables of the lesson on growing are in view at once" {
   tab = open_empty()
   tab.click("Growing")

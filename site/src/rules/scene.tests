@@ -3,6 +3,7 @@ import ./plan { Plan, Verb, read_operations }
 import ./plans { Length, Pick, crowded_plan, small_world, varied_plan }
 import ./run { Run }
 import ./slots { Strategy }
+import ./steps { count_probes }
 
 fn in_order(board: Board) -> Board {
   entries = board.entries.sorted_by(entry => (entry.spot.slot, entry.spot.link))
@@ -14,6 +15,10 @@ fn check_playback(whole: Run, index: Int) {
   turn = whole.turns[index]
   scenes = List.filled_by(turn.steps.size + 1, done => scene_after(turn, done))
   for done, scene in scenes { check_words(turn, turn.steps[..done], scene) }
+  for done, step in turn.steps {
+    check_step(step, scenes[done], scenes[done + 1])
+    check_trail(scenes[done + 1], turn.start.slots is :chaining(_))
+  }
 
   // It ends at the table that the operation really made.
   ending = scenes[turn.steps.size]
@@ -44,6 +49,49 @@ fn check_words(turn: Turn, played: [Step], scene: Scene) {
   is_waiting = played.last() is none | some(:grow(_) | :move(_, _, _) | :drop_old_table)
   is_over = is_put_down or is_taken_out or played.last() is some(:finish(_))
   expect sought == if is_waiting or is_over { none } else { some(own) }
+}
+
+// What a step says that it met or did is what the scenes on each side of it show.
+fn check_step(step: Step, was: Scene, now: Scene) {
+  (board, held) = (was.board, was.hand?.word else "")
+  match step {
+    :go_home(slot) =>
+      expect now.home == slot and slot == home_of(now.hand?.word else "", board.slot_count)
+    :pass_word(spot) => expect board.entry_at(spot) is some(entry) and entry.word != held
+    :meet_word(spot) | :take_out(spot) => expect board.entry_of(held)?.spot == spot
+    :meet_empty(spot) => expect board.entry_at(spot) is none and not board.markers.has(spot.slot)
+    :pass_marker(slot) => expect board.markers.has(slot)
+    :meet_richer(slot) | :swap(slot) => expect board.entry_at(Spot { slot }) is some(entry)
+      and entry.distance < board.distance(held, entry.spot)
+    :finish_lap => expect was.trail.size == board.slot_count
+    :place(spot) => expect was.trail.first_where(passed => board.entry_at(passed) is none) == spot
+    :leave_marker(slot) => expect board.entry_of(held)?.spot == Spot { slot }
+    :shift_back(from, to) => expect from == (to + 1) % board.slot_count
+    :stop_shifting(slot) => expect (board.entry_at(Spot { slot })?.distance else 0) == 0
+    :grow(slot_count) => expect now.old_board == board and slot_count == 2 * board.slot_count
+    :move(word, from, _) => {
+      expect was.old_board?.entry_of(word)?.spot.slot == from
+      expect now.board.entries.size == board.entries.size + 1
+      expect now.board.entry_of(word) is some(entry) and now.focus == entry.spot
+    }
+    :drop_old_table => expect was.old_board?.entries.size == 0
+    :have_room | :finish(_) => expect now.board == board
+  }
+
+  // Each probe that's counted is drawn, and no other.
+  is_new_trail = step is :go_home(_) | :grow(_) | :move(_, _, _) | :drop_old_table
+  expect now.trail.size == count_probes([step]) + if is_new_trail { 0 } else { was.trail.size }
+}
+
+// The probes go on from home one at a time, and the word in hand keeps up with them.
+fn check_trail(scene: Scene, is_chained: Bool) {
+  home = scene.home else return
+  for far, spot in scene.trail {
+    slot = (home + far) % scene.board.slot_count
+    expect spot == if is_chained { Spot { slot: home, link: far } } else { Spot { slot } }
+  }
+
+  if scene.hand is some(hand) { expect hand.slot == (scene.trail.last()?.slot else home) }
 }
 
 test "the playback is true to a small, crowded table" (

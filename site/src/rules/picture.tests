@@ -1,0 +1,57 @@
+import ./plans { Length, varied_plan }
+import ./run { Run }
+import ./scene { scene_after }
+import ./slots { Strategy }
+import ./steps { Entry }
+
+// As a person would see it, a word belongs to the nearest slot that begins above it.
+fn cell_over(picture: Picture, token: Token) -> Cell {
+  above = picture.cells.filter(cell => cell.at.x == token.at.x and cell.at.y <= token.at.y)
+  above.max_by(cell => cell.at.y) else panic("a word is under no slot")
+}
+
+// Works out a table from where things are drawn.
+fn read_board(picture: Picture, is_old: Bool = false) -> Board? {
+  cells = picture.cells.filter(cell => cell.is_old == is_old)
+  if cells.is_empty() { return none }
+  var entries = List<Entry>()
+  for token in picture.tokens.sorted_by(it => it.at.y) {
+    distance = token.distance else continue
+    cell = cell_over(picture, token)
+    if cell.is_old != is_old { continue }
+    link = entries.count(entry => entry.spot.slot == cell.slot)
+    entries.push(Entry { word: token.word, spot: Spot { slot: cell.slot, link }, distance })
+  }
+
+  markers = cells.filter(cell => cell.has_marker).map(cell => cell.slot)
+  in_order(Board { slot_count: cells.size, entries, markers })
+}
+
+fn in_order(board: Board) -> Board {
+  entries = board.entries.sorted_by(entry => entry.word[..])
+  Board { ..board, entries, markers: board.markers.sorted() }
+}
+
+test "a picture reads back as its scene, and no word hides another" (
+  seed: Int,
+  length: Length,
+  strategy: Strategy,
+  is_narrow: Bool,
+) {
+  // A picture is slow to read, so this takes the last operation, and the last that grew the table.
+  turns = Run(varied_plan(seed, length: length), strategy).turns
+  for chosen in [turns.last(), turns.last_where(it => it.steps.has(:drop_old_table))] {
+    turn = chosen else continue
+    for done in 1..=turn.steps.size {
+      scene = scene_after(turn, done)
+      picture = Picture(scene, strategy is :chaining, if is_narrow { 4 } else { 8 })
+      expect read_board(picture) == in_order(scene.board)
+      expect read_board(picture, is_old: true) == scene.old_board.map(in_order)
+
+      in_hand = picture.tokens.filter(token => token.distance is none).map(token => token.word)
+      expect in_hand.size <= 1 and in_hand.first() == scene.hand?.word
+      expect Set.of(picture.tokens.map(token => token.id)).size == picture.tokens.size
+      expect Set.of(picture.tokens.map(token => token.at)).size == picture.tokens.size
+    }
+  }
+}
