@@ -37,3 +37,12 @@ test "every step has lines in one function" (
     }
   }
 }
+
+// The scripts in test/ run the file, so what the page shows mustn't differ from it.
+test "the program that's shown is its file, less the cues" {
+  shown = program.lines()
+  expect shown.size == source.lines().size and not program.contains("#:")
+  for index, line in source.lines() {
+    expect line == shown[index] or line.starts_with("{shown[index]}  #: ")
+  }
+}

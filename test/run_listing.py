@@ -1,0 +1,29 @@
+"""Runs plans on the Python that the page shows, for same_as_page.stet."""
+import json
+import sys
+
+sys.path.insert(0, "site/src/rules")
+from hash_table import EMPTY, MARKER, Chaining, LinearProbing, RobinHood
+
+KINDS = {"chaining": Chaining, "linear": LinearProbing, "robin_hood": RobinHood}
+
+
+def show(slot):
+    if slot is EMPTY:
+        return ""
+    if slot is MARKER:
+        return "†"
+    return " ".join(slot) if isinstance(slot, list) else slot
+
+
+def outcomes(trial):
+    table = KINDS[trial["strategy"]](trial["slot_count"], trial["limit"] / 100)
+    for operation in trial["operations"]:
+        verb, word = operation.split(" ")
+        was_there = table.find(word)
+        {"add": table.add, "find": table.find, "remove": table.remove}[verb](word)
+        slots = [show(slot) for slot in table.slots]
+        yield {"was_there": was_there, "word_count": table.count, "slots": slots}
+
+
+print(json.dumps([list(outcomes(trial)) for trial in json.load(sys.stdin.buffer)]))
