@@ -1,6 +1,6 @@
 import ./hash_table { LimitPercent }
 import ./plan { Plan, read_operations }
-import ./plans { Pick, crowded_plan }
+import ./plans { Length, Pick, crowded_plan, varied_plan }
 import ./run { Run }
 import ./slots { Strategy }
 
@@ -29,7 +29,19 @@ test "every step has lines in one function" (
   limit: LimitPercent,
   strategy: Strategy,
 ) {
-  for turn in Run(crowded_plan(choices, limit), strategy).turns {
+  check_excerpts(Run(crowded_plan(choices, limit), strategy))
+}
+
+test "every step of a varied plan has lines in one function" (
+  seed: Int,
+  length: Length,
+  strategy: Strategy,
+) {
+  check_excerpts(Run(varied_plan(seed, length: length), strategy))
+}
+
+fn check_excerpts(whole: Run) {
+  for turn in whole.turns {
     for index in 0..turn.steps.size {
       found = excerpt_for(turn, index)
       expect found.code.starts_with("def ") and not found.code.contains("#:")

@@ -210,8 +210,11 @@ fn how_far(distance: Int) -> Text {
   if distance == 0 { "at home" } else { "{distance} from home" }
 }
 
-// It keeps a decimal, so that a table that's just past its limit doesn't seem to be exactly at it.
+// It keeps a decimal or two, so that a table that's just past its limit doesn't seem to be at it.
 pub fn percent(part: Int, whole: Int) -> Text {
+  if part * 100 % whole == 0 { return "{part * 100 / whole}%" }
   tenths = (part * 2000 / whole + 1) / 2
-  if tenths % 10 == 0 { "{tenths / 10}%" } else { "{tenths / 10}.{tenths % 10}%" }
+  if tenths % 10 != 0 { return "{tenths / 10}.{tenths % 10}%" }
+  hundredths = (part * 20_000 / whole + 1) / 2
+  "{hundredths / 100}.{(hundredths % 100).zero_pad(2)}%"
 }

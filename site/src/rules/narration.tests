@@ -1,6 +1,6 @@
 import ./hash_table { LimitPercent }
 import ./plan { Plan, Verb, read_operations }
-import ./plans { Pick, crowded_plan }
+import ./plans { Length, Pick, crowded_plan, varied_plan }
 import ./run { Run }
 
 // All that's said about the last operation.
@@ -12,6 +12,7 @@ fn story(text: Str, strategy: Strategy, limit: LimitPercent = 75) -> List<Text> 
 }
 
 expect percent(6, 8) == "75%" and percent(7, 8) == "87.5%" and percent(77, 256) == "30.1%"
+expect percent(73, 128) == "57.03%" and percent(55, 128) == "42.97%"
 
 test "a marker is explained by the word that would have been lost" {
   expect story("add cat pig; remove cat", :linear)[2].contains("a search for “pig” would stop")
@@ -54,5 +55,33 @@ test "there's something to say about every step" (
 ) {
   for turn in Run(crowded_plan(choices, limit), strategy).turns {
     for index in 0..turn.steps.size { expect narrate(turn, index).detail.ends_with(".") }
+  }
+}
+
+test "a varied plan is narrated, and finding a word takes one probe more than its distance" (
+  seed: Int,
+  length: Length,
+  strategy: Strategy,
+) {
+  for turn in Run(varied_plan(seed, length: length), strategy).turns {
+    told = List.filled_by(turn.steps.size, index => narrate(turn, index))
+    expect told.all(remark => remark.detail.ends_with("."))
+    if turn.operation.verb is not :find { continue }
+    entry = scene_after(turn, 0).board.entry_of(turn.operation.word) else continue
+    probes = (entry.distance + 1).with_noun("probe", "probes")
+    expect told.last() == Remark("Found “{entry.word}”", "That took {probes}.")
+  }
+}
+
+test "a table that's just past its limit never seems to be at it" {
+  // A size is 4 to 16, doubled. A hundred words never take more than 400 slots past their limit.
+  sizes = List
+    .filled_by(13, index => 4 + index)
+    .flat_map(first => List.filled_by(7, doublings => first << doublings))
+  for size in sizes.filter(it => it <= 400) {
+    for limit in 25..=100 {
+      shown = percent(size * limit / 100 + 1, size)
+      expect shown.strip_suffix("%")?.to_float() is some(figure) and figure > F64(limit)
+    }
   }
 }
