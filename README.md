@@ -25,23 +25,55 @@ table. It's written in Stet, whose pages are experimental, and has been tried on
 ## The rules, and what's proved
 
 These are proved for all three strategies, and for any words, sequence and settings. The claims are
-in [hash_table.stet](site/src/rules/hash_table.stet).
+on `Run.new` in [run.stet](site/src/rules/run.stet), which the page calls to run a sequence. They
+also say that it runs the operations in order, with the strategy, first size and limit that it's given.
 
-1. **After every operation, each stored word can be found and appears exactly once.** No other word
-   is found. Adding or removing a word loses no other, even when the table grows.
-2. **Deleting a word never hides another.** Every other word is found afterward just if it was
-   before.
+1. **After every operation, each stored word can be found and appears exactly once.** The stored
+   words are just those that were added and not removed since, even when the table grows. No other
+   word is found.
+2. **Deleting a word never hides another.** Whether an operation finds its word depends only on the
+   adds and removes of that same word.
 3. **The table grows only when an insertion would pass the fullness limit.** Then it always does, to
    twice the size, so it's never past the limit.
 
-It's also proved that no operation loops forever, and that the histogram's bars count each entry
-that they're given once. The proofs are about calls that return, and don't rule out a panic.
+These things that the page teaches are proved too. The first three also hold of each word's move to a
+larger table.
 
-**The rest is only tested:** the hash's value, which slot a word ends up in, distances, probe counts,
-the words that collide, reading text and links, the narration, the Python, and all that's drawn. The
-proved code writes down its steps, and the page plays those back. That the playback ends at the real
-table, and never drops or doubles a word on the way, is tested on generated sequences. Page tests
-read the drawing and the figures back, and compare them with answers worked out by hand.
+- In linear probing, a new word takes the first slot from its home that has no word, and so reuses the
+  first marker that it passed. No other slot changes.
+- In a Robin Hood insertion, a word loses its slot only to one that's farther from home there. So on a
+  tie it stays.
+- A chained word joins the end of its home's chain.
+- Each entry that a table lists is at the spot that it names. Its distance is the number of slots from
+  its home, round the end if need be, or the number of links before it.
+- Finding a stored word takes one probe more than its distance.
+
+It's also proved that no sequence loops forever, and that the histogram's bars count each entry that
+they're given once.
+
+**Where the proofs stop.** They're about calls that return, and don't rule out a panic. They'd hold
+for any hash, so they don't say which slot is a word's home. They end at the tables and answers that
+`Run.new` returns. That code also writes down its steps, which the page plays back, and of those only
+the last and the number of probes in a successful find are proved.
+
+**The rest is only tested:**
+
+| What | How |
+|-|-|
+| The playback | At every step, each stored word is seen exactly once, including the operation's own. Each step agrees with the scene, the probes go on from home one at a time, and the last scene is the real table. |
+| The layout | The table is read back from where the words are drawn, and no two share a place. |
+| The Python | After every operation it has the page's answer, size and slots, and it grows when the page does at every limit and first size. The lines that light up are read back for a few steps. Otherwise it's only tested that some do. |
+| Homes, Robin Hood's shifts, the order of moves, and that growing drops the markers | Examples, and agreement with the Python. |
+| Reading words, text and links | Examples, and every ASCII character in a word. |
+| The narration, the other probe counts, and the words that collide | Examples and generated inputs. |
+| That the controls reach `Run.new`, and that the views show its results | Page tests, with answers worked out by hand. |
+
+The playback and the Python are tried on the plans in [plans.stet](site/src/rules/plans.stet). Those
+are every operation on every table that five chosen words can make in four slots, and random sequences
+of up to 100 operations, each with its own words and settings.
+
+**Checked at run time:** a step that lifts a word from an empty spot, or puts down one that isn't in
+hand, panics and isn't drawn.
 
 ## Where the brief is silent
 
@@ -50,6 +82,8 @@ read the drawing and the figures back, and compare them with answers worked out 
 - Only linear probing leaves markers. A new word reuses the first that it passed, and growing drops
   them all. If no slot is empty, a search stops after one lap. Robin Hood shifts words back instead,
   and on a tie the word that's in the slot stays.
+- The word that's being looked for is drawn in hand, so if it's stored, it shows in its slot as well.
+  A new word waits out of sight while the table grows.
 - A chain grows at its end, and a chained word's distance is the number of links before it.
 - The hash is `h × 31 + code` over a word's characters, in 32 bits. Case matters.
 - So that they can be drawn, a word has up to 12 characters (letters, digits, `-`, `_` and
