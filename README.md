@@ -26,7 +26,7 @@ table. It's written in Stet, whose pages are experimental, and has been tried on
 
 These are proved for all three strategies, and for any words, sequence and settings. The claims are
 on `Run.new` in [run.stet](site/src/rules/run.stet), which the page calls to run a sequence. They
-also say that it runs the operations in order, with the strategy, first size and limit that it's given.
+also say that it runs the operations in order, with the given strategy, first size and limit.
 
 1. **After every operation, each stored word can be found and appears exactly once.** The stored
    words are just those that were added and not removed since, even when the table grows. No other

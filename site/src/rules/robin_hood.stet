@@ -144,6 +144,8 @@ pub fn RobinHood.put(edit self, word: Str, opening: Int, edit steps: List<Step>)
   while @slots[slot] is some(resident) {
     invariant @slots.size == size and 0 <= slot < size and @slots[empty] is none
     invariant is_orderly(@slots, no_hole) and is_reachable(@slots, carried, slot, no_hole)
+
+    // Each swap gives its slot to a strictly poorer word.
     invariant yields_only_to_poorer(old @slots, @slots)
     invariant words_in(@slots) == words_in(old @slots)
     invariant every other: Text {
