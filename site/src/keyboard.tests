@@ -14,3 +14,26 @@ test "a sequence can be typed in the editor and used, with keys alone" {
   for key in ["escape", "tab", "tab", "enter"] { tab.press(key) }
   expect listed_words(tab) == "cat pig" and tab.count(css("dialog")) == 0
 }
+
+test "no run of Escapes and Tabs throws away what's typed in the editor" {
+  set_time_limit(2m)
+  tab = open_empty()
+  keys = ["escape", "tab", "shift+tab"]
+  for run in 0..27 {
+    tab.click("Edit")
+    tab.type("Operations", "add cat pig")
+    for place in 0..3 { tab.press(keys[run / 3.pow(place) % 3]) }
+    expect tab.count(css("dialog[open]")) == 1 and tab.value("Operations").trim() == "add cat pig"
+
+    // This needs Chromium, which closes a dialog at a second Escape even if the page objects.
+    expect tab.bounding_box(css("dialog")).height > 0.0
+    tab.click("Cancel")
+  }
+}
+
+test "Escape closes the editor if nothing has been typed" {
+  tab = open_empty()
+  tab.click("Edit")
+  tab.press("escape")
+  expect tab.count(css("dialog")) == 0
+}
