@@ -50,3 +50,10 @@ test "a broken link says so, and opens the first lesson" {
   expect tab.is_visible("That link couldn’t be read, so this is the first lesson.")
   expect headline(tab) == "Hash “lamb”"
 }
+
+test "words outlast a reload that comes at once" {
+  tab = open_empty()
+  enter(tab, "Add", "cat pig")
+  tab.reload()
+  expect listed_words(tab) == "cat pig"
+}
