@@ -66,8 +66,6 @@ task play_steps {
 task keep_address {
   restart on @open_plan, @strategy, @turn_index
 
-  // Browsers limit how often a page may change its address, so a burst of changes makes just one.
-  await sleep(400ms)
   save_address()
 }
 
