@@ -157,3 +157,11 @@ test "the browser asks before a reload just if an edit would be lost" {
   tab.reload()
   expect tab.browser_messages() == ["Leave site?"]
 }
+
+test "words that Undo took away can be brought back" {
+  tab = open_empty()
+  enter(tab, "Add", "cat pig ram")
+  tab.click("Undo")
+  tab.click("Redo")
+  expect listed_words(tab) == "cat pig ram" and tab.is_disabled("Redo")
+}
