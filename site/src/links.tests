@@ -1,4 +1,4 @@
-import test_tabs { BrowserTab, css, open_tab, wait }
+import test_tabs { open_tab, wait }
 import ./app
 import ./reading { contents, enter, headline, listed_words, open_empty }
 
@@ -56,44 +56,4 @@ test "words outlast a reload that comes at once" {
   enter(tab, "Add", "cat pig")
   tab.reload()
   expect listed_words(tab) == "cat pig"
-}
-
-type Change = add | delete | clear | lesson | undo | limit | slots | strategy | jump
-
-fn make(tab: BrowserTab, change: Change) {
-  match change {
-    :add => enter(tab, "Add", "elm")
-    :delete => tab.click("Delete 1, add cat")
-    :clear => tab.click("Clear")
-    :lesson => tab.click("Markers")
-    :undo => tab.click("Undo")
-    :limit => tab.press_in("Fullness limit", "left")
-    :slots => tab.click("4 slots")
-    :strategy => tab.click("Chaining")
-    :jump => tab.click("Go to 1, add cat")
-  }
-}
-
-// The sequence, its settings, the strategy and the current operation.
-fn place_shown(tab: BrowserTab) -> List<Text> {
-  parts = [
-    ".operation",
-    "output",
-    ".segmented [aria-pressed=true]",
-    "[aria-selected=true]",
-    ".current",
-  ]
-  parts.map(part => tab.texts(css(part)).join(" "))
-}
-
-test "whatever has just been changed outlasts a reload" {
-  set_time_limit(2m)
-  tab = open_tab("/?table=linear&slots=8&limit=75&do=add,cat,pig&at=2")
-  enter(tab, "Add", "ram")
-  wait(1s)
-  earlier = place_shown(tab)
-  make(tab, Change.all[each(0..Change.all.size)])
-  shown = place_shown(tab)
-  tab.reload()
-  expect shown != earlier and place_shown(tab) == shown
 }

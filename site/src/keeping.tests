@@ -1,0 +1,68 @@
+// Nothing that a person has made is lost, whichever change they made last.
+import test_tabs { BrowserTab, css, open_tab, wait }
+import ./app
+import ./reading { enter }
+
+with test_tabs
+
+type Change = add | delete | clear | lesson | undo | limit | slots | strategy | jump
+
+fn make(tab: BrowserTab, change: Change) {
+  match change {
+    :add => enter(tab, "Add", "elm")
+    :delete => tab.click("Delete 1, add cat")
+    :clear => tab.click("Clear")
+    :lesson => tab.click("Markers")
+    :undo => tab.click("Undo")
+    :limit => tab.press_in("Fullness limit", "left")
+    :slots => tab.click("4 slots")
+    :strategy => tab.click("Chaining")
+    :jump => tab.click("Go to 1, add cat")
+  }
+}
+
+// The sequence, its settings, the strategy and the current operation.
+fn place_shown(tab: BrowserTab) -> List<Text> {
+  parts = [
+    ".operation",
+    "output",
+    ".segmented [aria-pressed=true]",
+    "[aria-selected=true]",
+    ".current",
+  ]
+  parts.map(part => tab.texts(css(part)).join(" "))
+}
+
+fn open_own_words() -> BrowserTab {
+  tab = open_tab("/?table=linear&slots=8&limit=75&do=add,cat,pig&at=2")
+  enter(tab, "Add", "ram")
+  wait(1s)
+  tab
+}
+
+test "whatever has just been changed outlasts a reload" {
+  set_time_limit(2m)
+  tab = open_own_words()
+  earlier = place_shown(tab)
+  make(tab, Change.all[each(0..Change.all.size)])
+  shown = place_shown(tab)
+  tab.reload()
+  expect shown != earlier and place_shown(tab) == shown
+}
+
+test "Redo brings back whatever Undo took, however far back that went" {
+  set_time_limit(2m)
+  tab = open_own_words()
+  make(tab, Change.all[each(0..Change.all.size)])
+  var passed = List<List<Text>>()
+  while tab.is_enabled("Undo") {
+    passed.push(place_shown(tab))
+    tab.click("Undo")
+  }
+
+  expect place_shown(tab)[0] == "1 add cat 2 add pig"
+  for shown in reverse passed {
+    tab.click("Redo")
+    expect place_shown(tab) == shown
+  }
+}
