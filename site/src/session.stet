@@ -34,6 +34,7 @@ var history = undo.History<Bookmark>.new()
 var is_sliding = false
 
 pub live can_undo = @history.can_undo()
+pub live can_redo = @history.can_redo()
 
 pub live runs = Strategy.all.map(each_strategy => Run(@open_plan, each_strategy))
 pub live shown_run = @runs[Int(@strategy)]
@@ -169,6 +170,11 @@ pub fn open(place: Bookmark) {
 pub fn undo_change() {
   var place = current_place()
   if @history.undo(edit place) { go_to(place) }
+}
+
+pub fn redo_change() {
+  var place = current_place()
+  if @history.redo(edit place) { go_to(place) }
 }
 
 fn go_to(place: Bookmark) {

@@ -1,3 +1,5 @@
+header button { padding-inline: 0.4rem; }
+
 #operations { max-height: 17.8rem; margin-inline: -0.4rem; overflow-y: auto; scrollbar-width: thin; }
 #operations p { padding-inline: 0.4rem; }
 ol { margin: 0; padding: 0; list-style: none; }

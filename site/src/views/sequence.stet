@@ -24,6 +24,9 @@ pub view Sequence() {
       <button class="ghost small" disabled={not session.can_undo} on.click={session.undo_change()}>
         "Undo"
       </button>
+      <button class="ghost small" disabled={not session.can_redo} on.click={session.redo_change()}>
+        "Redo"
+      </button>
       <button
         class="ghost small"
         disabled={@operations.is_empty()}
