@@ -57,3 +57,18 @@ test "words outlast a reload that comes at once" {
   tab.reload()
   expect listed_words(tab) == "cat pig"
 }
+
+test "one's own words outlast a look at a lesson and a reload" {
+  tab = open_tab("/?table=linear&slots=8&limit=75&do=add,cat,pig&at=1")
+  tab.click("Markers")
+  tab.reload()
+  tab.back()
+  expect listed_words(tab) == "cat pig"
+}
+
+test "a broken link stays in the address, where it can be mended" {
+  cut_short = "/?table=linear&slots=8&limit=75&do=add,cat,pig"
+  tab = open_tab(cut_short)
+  wait(1s)
+  expect tab.address() == cut_short
+}
