@@ -5,12 +5,17 @@ import ./reading { enter }
 
 with test_tabs
 
-type Change = add | delete | clear | lesson | undo | limit | slots | strategy | jump
+type Change = add | delete | rewrite | clear | lesson | undo | limit | slots | strategy | jump
 
 fn make(tab: BrowserTab, change: Change) {
   match change {
     :add => enter(tab, "Add", "elm")
     :delete => tab.click("Delete 1, add cat")
+    :rewrite => {
+      tab.click("Edit")
+      tab.type("Operations", "add fig; find newt")
+      tab.click("Use this sequence")
+    }
     :clear => tab.click("Clear")
     :lesson => tab.click("Markers")
     :undo => tab.click("Undo")
@@ -63,6 +68,28 @@ test "Redo brings back whatever Undo took, however far back that went" {
   expect place_shown(tab)[0] == "1 add cat 2 add pig"
   for shown in reverse passed {
     tab.click("Redo")
+    expect place_shown(tab) == shown
+  }
+}
+
+test "Back and Forward pass through each sequence that was replaced, even after a reload" {
+  set_time_limit(2m)
+  tab = if each(true, false) { open_own_words() } else { open_tab("/") }
+  var passed: List<List<Text>> = [place_shown(tab)]
+  for change in [Change.lesson, :rewrite, :clear] {
+    make(tab, change)
+    enter(tab, "Add", "owl")
+    passed.push(place_shown(tab))
+  }
+
+  if each(true, false) { tab.reload() }
+  for shown in reverse passed[..passed.size - 1] {
+    tab.back()
+    expect place_shown(tab) == shown
+  }
+
+  for shown in passed[1..] {
+    tab.forward()
     expect place_shown(tab) == shown
   }
 }
