@@ -3,11 +3,15 @@ import router
 import widgets/toasts
 import ./rules/bookmark { Bookmark }
 import ./rules/hash_table { FirstSlotCount, LimitPercent }
+import ./rules/lessons
 import ./rules/plan { Plan, read_operations, write_operations }
 import ./rules/slots { Strategy }
 
+// The place that the address opens.
+pub fn place_to_open() -> Bookmark { read_place() else lessons.all[0].start }
+
 // This is none if the address has no plan, or one that can't be read.
-pub fn read_place() -> Bookmark? {
+fn read_place() -> Bookmark? {
   strategy = try Strategy.from_name(try router.query("table"))
   slot_count = try FirstSlotCount.of(try number("slots"))
   limit = try LimitPercent.of(try number("limit"))
@@ -23,13 +27,16 @@ pub fn read_place() -> Bookmark? {
 
 fn number(name: Str) -> Int? { (try router.query(name)).to_int() }
 
+pub fn write_place(place: Bookmark) { router.replace(link_to(place)) }
+
+// This leaves the present address for the browser's Back.
+pub fn step_to(place: Bookmark) { router.step(link_to(place)) }
+
 // The position comes last, so that a link which has been cut short is noticed.
-pub fn write_place(place: Bookmark) {
+fn link_to(place: Bookmark) -> Href {
   (slots, limit) = (place.saved_plan.slot_count, place.saved_plan.limit)
   text = write_operations(place.saved_plan.operations, separator: ";")
-  router.replace(
-    "?table={place.strategy.name}&slots={slots}&limit={limit}&do={text}&at={place.turn_index + 1}"
-  )
+  "?table={place.strategy.name}&slots={slots}&limit={limit}&do={text}&at={place.turn_index + 1}"
 }
 
 task report_broken_link {

@@ -1,9 +1,9 @@
 // The plan that's open, and how far through it the person has got.
+import router
 import extra/undo
 import ./address
 import ./rules/bookmark { Bookmark }
 import ./rules/hash_table { FirstSlotCount, LimitPercent }
-import ./rules/lessons
 import ./rules/plan { Operation, Plan, Verb, check_length }
 import ./rules/run { Run, Turn }
 import ./rules/scene { Scene, board_of, scene_after }
@@ -16,7 +16,7 @@ pub table Speed | label: Str | step_time: Duration | glide_ms: Int {
   fast          | "Fast"     | 300ms               | 220
 }
 
-var opening: Bookmark = address.read_place() else lessons.all[0].start
+var opening = address.place_to_open()
 
 pub var open_plan = @opening.saved_plan
 pub var strategy = @opening.strategy
@@ -67,7 +67,15 @@ task play_steps {
 task keep_address {
   restart on @open_plan, @strategy, @turn_index
 
-  save_address()
+  // A link that can't be read is left until something changes, so that it can be mended.
+  place = Bookmark { ..current_place(), step_index: 0 }
+  if place != address.place_to_open() { save_address() }
+}
+
+task follow_back_and_forward {
+  restart on router.url
+
+  if router.arrival is :back_forward { switch_to(address.place_to_open()) }
 }
 
 pub fn save_address() { address.write_place(current_place()) }
@@ -157,12 +165,16 @@ pub fn delete_operation(index: Int) {
 }
 
 pub fn replace_operations(operations: List<Operation>) {
-  if operations != @open_plan.operations { remember() }
-  go_to_turn(0)
-  @open_plan.operations = operations
+  open(Bookmark { saved_plan: Plan { ..@open_plan, operations }, strategy: @strategy, turn_index: 0 })
 }
 
+// Undo doesn't outlast a reload, so a plan that's replaced is left in the browser's history too.
 pub fn open(place: Bookmark) {
+  if place.saved_plan != @open_plan { address.step_to(place) }
+  switch_to(place)
+}
+
+fn switch_to(place: Bookmark) {
   if place.saved_plan != @open_plan { remember() }
   go_to(place)
 }
