@@ -1,4 +1,4 @@
-import test_tabs { css, open_tab }
+import test_tabs { BrowserTab, css, open_tab }
 import ./app
 
 with test_tabs
@@ -20,6 +20,23 @@ test "the longest sequence, all in one cluster of the largest table" {
   // The drawing has scrolled to the word that was added.
   (stage, focus) = (tab.bounding_box(css(".stage")), tab.bounding_box(css(".focus")))
   expect stage.y <= focus.y <= stage.y + stage.height
+}
+
+// In these 128 slots the home of "cat" is 86, which is far down the drawing.
+fn open_tall_table(operations: Str) -> BrowserTab {
+  words = List.filled_by(17, number => "w{number}").join(",")
+  open_tab("/?table=linear&slots=16&limit=25&do=add,cat,{words};{operations}&at=19")
+}
+
+fn shows_home(tab: BrowserTab) -> Bool {
+  tab.bounding_box(css(".stage")).overlaps(tab.bounding_box(css(".cell.home")))
+}
+
+test "the marker that a removal leaves in a tall table stays in view" {
+  set_time_limit(2m)
+  tab = open_tall_table("remove,cat")
+  tab.click("Finish one operation")
+  expect tab.is_visible("Removed “cat”") and shows_home(tab)
 }
 
 test "clicking and typing at random breaks nothing" {
