@@ -39,6 +39,16 @@ test "the marker that a removal leaves in a tall table stays in view" {
   expect tab.is_visible("Removed “cat”") and shows_home(tab)
 }
 
+test "a tall table keeps the search in view at every step, however an operation ends" {
+  set_time_limit(3m)
+  tab = open_tall_table("find,cat;add,cat;remove,cat;find,cat;remove,cat;add,cat")
+  tab.click(each("Chaining", "Linear probing", "Robin Hood"))
+  while tab.is_enabled("Next step") {
+    tab.click("Next step")
+    expect shows_home(tab)
+  }
+}
+
 test "clicking and typing at random breaks nothing" {
   set_time_limit(3m)
   tab = open_tab("/")
