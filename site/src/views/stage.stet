@@ -21,8 +21,11 @@ pub view Stage(shown: Scene, is_chained: Bool) {
     }
   }
 
-  live action_y =
-    @drawing.focus?.y else @drawing.tokens.first_where(token => token.distance is none)?.at.y else 0
+  // When a removal or a miss is over, only the trail says where it took place.
+  live action_y = @drawing.focus?.y
+    else @drawing.tokens.first_where(token => token.distance is none)?.at.y
+    else @drawing.trail.last()?.y
+    else 0
 
   task follow_action {
     restart on @action_y
