@@ -1,5 +1,5 @@
 // What someone who has only a keyboard can do.
-import test_tabs { css }
+import test_tabs { becomes_true, css, open_tab }
 import ./app
 import ./reading { listed_words, open_empty }
 
@@ -36,4 +36,21 @@ test "Escape closes the editor if nothing has been typed" {
   tab.click("Edit")
   tab.press("escape")
   expect tab.count(css("dialog")) == 0
+}
+
+test "P plays after the limit has been changed" {
+  tab = open_tab("/")
+  tab.press_in("Fullness limit", "right")
+  tab.press("p")
+  expect tab.is_visible("Pause")
+}
+
+test "the arrow keys scroll Python that's too wide for its box" {
+  set_time_limit(2m)
+  tab = open_tab("/")
+  tab.resize(360, 740)
+  line = css(".excerpt [class*=mark]", text: "h = 0")
+  left = tab.bounding_box(line).x
+  tab.press_in(css(".code-lines"), "right")
+  expect becomes_true(10s, () => tab.bounding_box(line).x < left)
 }
