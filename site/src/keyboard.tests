@@ -54,3 +54,34 @@ test "the arrow keys scroll Python that's too wide for its box" {
   tab.press_in(css(".code-lines"), "right")
   expect becomes_true(10s, () => tab.bounding_box(line).x < left)
 }
+
+test "wherever Tab stops, P plays, and a box that scrolls sideways keeps the arrows" {
+  set_time_limit(3m)
+  tab = open_tab("/?table=linear&slots=8&limit=75&do=add,cat,pig&at=2")
+
+  // The Python is too wide for the first of these, and the comparison for the second.
+  tab.resize(each(360, 1061), 800)
+  tab.focus("Collisions")
+  var wide_boxes = 0
+  focused = css(":focus")
+  while tab.count(focused) == 1 {
+    if not tab.is_focused("Try your own words") {
+      tab.press("p")
+      expect tab.is_visible("Pause")
+      tab.press("p")
+    }
+
+    if tab.count(css("div:focus, pre:focus")) == 1 and tab.overflows_horizontally(focused) {
+      wide_boxes += 1
+      for key in ["right", "left"] {
+        tab.press(key)
+        expect tab.is_visible("Hash “pig”")
+      }
+    }
+
+    if tab.is_focused(css(".data-table")) { break }
+    tab.press("tab")
+  }
+
+  expect wide_boxes > 0
+}
