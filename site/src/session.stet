@@ -165,7 +165,11 @@ pub fn delete_operation(index: Int) {
 }
 
 pub fn replace_operations(operations: List<Operation>) {
-  open(Bookmark { saved_plan: Plan { ..@open_plan, operations }, strategy: @strategy, turn_index: 0 })
+  open(Bookmark {
+    saved_plan: Plan { ..@open_plan, operations },
+    strategy: @strategy,
+    turn_index: 0,
+  })
 }
 
 // Undo doesn't outlast a reload, so a plan that's replaced is left in the browser's history too.

@@ -11,7 +11,12 @@ pub view CodePanel() {
       <h2>"This step in Python"</h2>
       <button class="ghost small" on.click={@shows_program = true}>"Whole program"</button>
     </header>
-    <div class="excerpt">
+    // The arrow keys scroll long lines here, and mustn't reach the page's shortcuts.
+    <div
+      class="excerpt"
+      on.keydown.left={event.stop_propagation()}
+      on.keydown.right={event.stop_propagation()}
+    >
       if session.turn is some(turn) {
         excerpt = excerpt_for(turn, session.step_index)
         <code_view.Lines text={excerpt.code} language="python" marked={excerpt.marked}/>

@@ -34,7 +34,13 @@ pub view Comparison() {
   ]
   live rows = data_table.table(@scores, score => score.strategy, @columns)
 
-  <section class="panel comparison" aria-label="All three">
+  // The arrow keys scroll the table here, and mustn't reach the page's shortcuts.
+  <section
+    class="panel comparison"
+    aria-label="All three"
+    on.keydown.left={event.stop_propagation()}
+    on.keydown.right={event.stop_propagation()}
+  >
     <header>
       <h2>"All three, side by side"</h2>
       if session.turn is some(turn) {

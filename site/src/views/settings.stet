@@ -19,7 +19,8 @@ pub view Settings() {
       step="5"
       value={session.open_plan.limit}
       on.input={session.choose_limit(value)}
-      on.keydown={event.stop_propagation()}
+      on.keydown.left={event.stop_propagation()}
+      on.keydown.right={event.stop_propagation()}
     />
     <div class="setting">
       <span id="first-slots">"Slots to begin with"</span>

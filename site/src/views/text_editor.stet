@@ -35,7 +35,9 @@ pub view TextEditor(on.close) {
         "Begin each line with add, find or remove, and then give one or more words."
       </p>
       <code_view.CodeField aria-label="Operations" autofocus value={edit @text}/>
-      if @is_changed { <p class="muted">"To reach the buttons, press Esc and then Tab."</p> }
+      if @is_changed {
+        <p class="muted">"To reach the buttons, press Esc and then Tab."</p>
+      }
       if @problem is some(mistake) {
         <p class="danger" role="alert">"Line {mistake.line}: {mistake.message}"</p>
       }
