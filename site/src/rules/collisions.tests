@@ -33,3 +33,12 @@ test "every slot of the largest table has enough words" {
 
   expect (counts.min() else 0) > wanted
 }
+
+test "the button can fill a whole sequence with words that collide" {
+  var words = HashTable(:chaining, 8, 25), steps = List<Step>()
+  while words.word_count < 100 {
+    found = find_collisions(words, "dog", 0)
+    expect found.others.size == 3
+    for added in found.to_add { expect words.add(added, edit steps) }
+  }
+}
