@@ -1,5 +1,5 @@
 import ./hash_table { LimitPercent }
-import ./plan { read_words }
+import ./plan { max_operations, read_words }
 import ./steps { Step }
 
 type Stored = Int where 0 <= it <= 96
@@ -24,15 +24,22 @@ test "the words are new, and collide both before and after they're added" (
   }
 }
 
-// A hundred words at a limit of 25% take 512 slots.
-test "every slot of the largest table has enough words" {
-  var counts = List.filled(512, 0)
+// A slot of a smaller table has all the words of several slots of the largest.
+test "every slot has two rounds of words left, even if a whole sequence has come from it" {
+  set_time_limit(2m)
+  var slot_count = each(4..17)
+  while capacity(slot_count, 25) < max_operations + 1 + wanted { slot_count *= 2 }
+
+  var counts = List.filled(slot_count, 0)
   for number in 1..=last_number {
-    for word in numbered(number) { counts[home_of(word, 512)] += 1 }
+    for word in numbered(number) { counts[home_of(word, slot_count)] += 1 }
   }
 
-  expect (counts.min() else 0) > wanted
+  expect (counts.min() else 0) > max_operations + 2 * wanted
 }
+
+// Even the longest of them can be added.
+expect read_words(numbered(last_number).join(" ")) == numbered(last_number)
 
 test "the button can fill a whole sequence with words that collide" {
   var words = HashTable(:chaining, 8, 25), steps = List<Step>()
