@@ -85,3 +85,9 @@ test "a table that's just past its limit never seems to be at it" {
     }
   }
 }
+
+test "the last slot of a lap isn't said to lead to another" {
+  told = story("add a b c d e f g h; find p", :linear, limit: 100)
+  expect told[8] == "Not this one: Slot 7 holds “g”, not “p”. No slot is left to try."
+  expect told[9].starts_with("A whole lap")
+}
