@@ -1,6 +1,6 @@
 import ./hash_table { LimitPercent }
 import ./plan { Plan, Verb, read_operations }
-import ./plans { Length, Pick, crowded_plan, varied_plan }
+import ./plans { Length, Pick, crowded_plan, small_world, varied_plan }
 import ./run { Run }
 
 // All that's said about the last operation.
@@ -90,4 +90,18 @@ test "the last slot of a lap isn't said to lead to another" {
   told = story("add a b c d e f g h; find p", :linear, limit: 100)
   expect told[8] == "Not this one: Slot 7 holds “g”, not “p”. No slot is left to try."
   expect told[9].starts_with("A whole lap")
+}
+
+test "a search is said to go on just when its next step is a probe" {
+  set_time_limit(2m)
+  for whole in small_world(each(Strategy.chaining, :linear, :robin_hood)) {
+    turn = whole.turns[whole.turns.size - 1]
+    for index, step in turn.steps {
+      if step is not :pass_word(_) | :pass_marker(_) { continue }
+      detail = narrate(turn, index).detail
+      promises = ["Follow the chain", "Try the next slot", "Wrap around", "the search goes on"]
+      expect promises.count(promise => detail.contains(promise))
+        == count_probes([turn.steps[index + 1]])
+    }
+  }
 }
