@@ -25,7 +25,11 @@ fn Narrator.tell(self, step: Step) -> Remark {
     :pass_word(spot) => @pass_word(spot)
     :pass_marker(slot) => Remark(
       "A marker in slot {slot}",
-      "A word was removed here. “{@word}” may have been placed beyond it, so the search goes on.",
+      if @is_lap_over() {
+        "A word was removed here. {@go_on(Spot { slot })}"
+      } else {
+        "A word was removed here. “{@word}” may have been placed beyond it, so the search goes on."
+      },
     )
     :meet_word(spot) => Remark("A match", "“{@word}” is in {@name(spot)}.")
     :meet_empty(spot) => @meet_empty(spot)
@@ -175,6 +179,8 @@ fn Narrator.finish(self, was_there: Bool) -> Remark {
 
 fn Narrator.is_displaced(self) -> Bool { @was.hand?.is_displaced else false }
 
+fn Narrator.is_lap_over(self) -> Bool { @now.trail.size == @now.board.slot_count }
+
 fn Narrator.resident(self, spot: Spot) -> Entry {
   @was.board.entry_at(spot) else panic("a step is about a word that isn't there")
 }
@@ -188,7 +194,9 @@ fn Narrator.name(self, spot: Spot) -> Text {
 }
 
 fn Narrator.go_on(self, spot: Spot) -> Text {
-  if spot.slot + 1 == @was.board.slot_count {
+  if @is_lap_over() {
+    "No slot is left to try."
+  } else if spot.slot + 1 == @was.board.slot_count {
     "Wrap around to slot 0."
   } else {
     "Try the next slot."
