@@ -8,7 +8,15 @@ pub type SlotCount = Size where it >= 1
 // isn't a strong hash, but it can be checked by hand.
 pub fn mix(so_far: u32, letter: Char) -> u32 { so_far *% multiplier +% u32(letter) }
 
+// The sum that the page shows, as someone would work it out by hand.
+spec fn hash_by_hand(letters: [Char]) -> Int {
+  last = letters.last() else return 0
+  (hash_by_hand(letters[..letters.size - 1]) * 31 + Int(u32(last))) % 4_294_967_296
+}
+
 pub fn hash_of(word: Str) -> u32 {
+  claim Int(result) == hash_by_hand(word.chars.list())
+
   var so_far: u32 = 0
   for letter in word.chars { so_far = mix(so_far, letter) }
   so_far
@@ -16,6 +24,7 @@ pub fn hash_of(word: Str) -> u32 {
 
 pub fn home_of(word: Str, slot_count: SlotCount) -> Int {
   claim 0 <= result < slot_count
+  claim result == hash_by_hand(word.chars.list()) % slot_count
 
   Int(hash_of(word)) % slot_count
 }
