@@ -77,6 +77,7 @@ pub fn Run.new(plan: Plan, strategy: Strategy) -> Run {
   }
 
   claim terminates
+  claim never panics
 
   var words = HashTable(strategy, plan.slot_count, plan.limit), turns = List<Turn>()
   for operation in plan.operations {
@@ -97,6 +98,7 @@ pub fn Run.new(plan: Plan, strategy: Strategy) -> Run {
 
 // The table once this many operations are done.
 pub fn Run.table_after(self, done: Size) -> read HashTable {
+  require done <= @turns.size
   claim if done < @turns.size { identical(result, @turns[done].start) }
   claim if done == @turns.size { identical(result, @end) }
   claim never panics
