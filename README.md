@@ -8,12 +8,24 @@ table. It's written in Stet, whose pages are experimental, and has been tried on
     stet release        # writes the site to site/dist, to be served at the top of a site
     stet prove --thorough && stet test --thorough --scripts    # needs Chromium and Python 3
 
+## Open questions
+
+- Should markers count toward the fullness limit? They don't, so a table can fill up with them, and
+  then every miss takes a whole lap. Many real tables count them, and rebuild.
+- Is "appears exactly once" only about the table after each operation? During a search, a stored word
+  is drawn both in hand and in its slot, and a new word is out of sight while the table grows. The one
+  in hand could be a bare pointer, and the new one could wait beside the tables.
+- Should words that look alike be one word? `don't` and `don’t` are two, and so are words that differ
+  by a Latin and a Cyrillic "a". Either pair can seem to be one word that's stored twice.
+
 ## Using it
 
 - Press **Play**, or choose one of six **lessons**, each of which answers an interview question.
 - Type words and press **Add**, **Find** or **Remove**. They join the end of the sequence and play.
-  **Edit** takes a whole sequence as text, such as `add cat dog` and then `remove cat`.
-- ← and → take a step, or with Shift a whole operation. P plays and pauses.
+  **Edit** takes a whole sequence as text, such as `add cat dog` and then `remove cat`. Once it has
+  changes, Esc doesn't close it, but lets Tab leave the field.
+- ← and → take a step, or with Shift a whole operation. P plays and pauses. The tabs, the limit's
+  slider, the Python and the comparison keep the plain arrows while they have the focus.
 - The tabs show the same operation in each kind of table. Changing the fullness limit or the first
   size runs the whole sequence again.
 - **Find words that collide** offers three that share a home with the last word in the field, or
@@ -21,6 +33,8 @@ table. It's written in Stet, whose pages are experimental, and has been tried on
 - Below the table are a histogram of distances from home, the current step in Python, and the three
   strategies' figures side by side. A word's color and its "+2" give its distance too.
 - The address holds the sequence and the settings, so they outlast a reload, and can be shared.
+- **Undo** and **Redo** last until a reload. The browser's Back returns to a sequence that a lesson,
+  Edit or Clear replaced, even after one.
 
 ## The rules, and what's proved
 
@@ -47,14 +61,14 @@ larger table.
 - Each entry that a table lists is at the spot that it names. Its distance is the number of slots from
   its home, round the end if need be, or the number of links before it.
 - Finding a stored word takes one probe more than its distance.
+- A word's home is its hash, as defined below, modulo the number of slots.
 
-It's also proved that no sequence loops forever, and that the histogram's bars count each entry that
-they're given once.
+It's also proved that running a sequence never panics or loops forever, and that the histogram's bars
+count each entry that they're given once.
 
-**Where the proofs stop.** They're about calls that return, and don't rule out a panic. They'd hold
-for any hash, so they don't say which slot is a word's home. They end at the tables and answers that
-`Run.new` returns. That code also writes down its steps, which the page plays back, and of those only
-the last and the number of probes in a successful find are proved.
+**Where the proofs stop.** They end at the tables and answers that `Run.new` returns. That code also
+writes down its steps, which the page plays back, and of those only the last and the number of probes
+in a successful find are proved.
 
 **The rest is only tested:**
 
@@ -63,9 +77,10 @@ the last and the number of probes in a successful find are proved.
 | The playback | At every step, each stored word is seen exactly once, including the operation's own. Each step agrees with the scene, the probes go on from home one at a time, and the last scene is the real table. |
 | The layout | The table is read back from where the words are drawn, and no two share a place. |
 | The Python | After every operation it has the page's answer, size and slots, and it grows when the page does at every limit and first size. The lines that light up are read back for a few steps. Otherwise it's only tested that some do. |
-| Homes, Robin Hood's shifts, the order of moves, and that growing drops the markers | Examples, and agreement with the Python. |
+| A chain's order after a removal, Robin Hood's shifts, the order of moves, and that growing drops the markers | Examples, and agreement with the Python. |
 | Reading words, text and links | Examples, and every ASCII character in a word. |
 | The narration, the other probe counts, and the words that collide | Examples and generated inputs. |
+| Keeping a sequence | A reload, Undo and Redo after each kind of change, and Back after each that replaces it. |
 | That the controls reach `Run.new`, and that the views show its results | Page tests, with answers worked out by hand. |
 
 The playback and the Python are tried on the plans in [plans.stet](site/src/rules/plans.stet). Those
@@ -82,12 +97,13 @@ hand, panics and isn't drawn.
 - Only linear probing leaves markers. A new word reuses the first that it passed, and growing drops
   them all. If no slot is empty, a search stops after one lap. Robin Hood shifts words back instead,
   and on a tie the word that's in the slot stays.
-- The word that's being looked for is drawn in hand, so if it's stored, it shows in its slot as well.
-  A new word waits out of sight while the table grows.
 - A chain grows at its end, and a chained word's distance is the number of links before it.
 - The hash is `h × 31 + code` over a word's characters, in 32 bits. Case matters.
 - So that they can be drawn, a word has up to 12 characters (letters, digits, `-`, `_` and
   apostrophes), and a sequence up to 100 operations. The limit runs from 25% to 100%.
+- A link can give any limit in that range, and any first size from 4 to 16. The slider then sits at the
+  nearest 5%. A link that can't be read opens the first lesson, and stays in the address until
+  something changes.
 
 ## The code
 
