@@ -8,16 +8,6 @@ table. It's written in Stet, whose pages are experimental, and has been tried on
     stet release        # writes the site to site/dist, to be served at the top of a site
     stet prove --thorough && stet test --thorough --scripts    # needs Chromium and Python 3
 
-## Open questions
-
-- Should markers count toward the fullness limit? They don't, so a table can fill up with them, and
-  then every miss takes a whole lap. Many real tables count them, and rebuild.
-- Is "appears exactly once" only about the table after each operation? During a search, a stored word
-  is drawn both in hand and in its slot, and a new word is out of sight while the table grows. The one
-  in hand could be a bare pointer, and the new one could wait beside the tables.
-- Should words that look alike be one word? `don't` and `don’t` are two, and so are words that differ
-  by a Latin and a Cyrillic "a". Either pair can seem to be one word that's stored twice.
-
 ## Using it
 
 - Press **Play**, or choose one of six **lessons**, each of which answers an interview question.
@@ -89,6 +79,29 @@ of up to 100 operations, each with its own words and settings.
 
 **Checked at run time:** a step that lifts a word from an empty spot, or puts down one that isn't in
 hand, panics and isn't drawn.
+
+## Markers, misses and rebuilding
+
+- Markers don't count toward the fullness limit, and never make the table grow. In linear probing the
+  meter counts them apart from the words, and also the empty slots, which have neither.
+- **Miss** is the probes that Find would take for a word that isn't stored, averaged over every slot
+  as its home.
+- With **Rebuild to clear markers** on, an add or a remove that leaves more markers than empty slots
+  ends with a rebuild. A tie doesn't, and nor does an add that grows the table. With it off, nothing
+  does. Chaining and Robin Hood have no markers, and are unaffected.
+- A rebuild moves every word, even one that was just added, to a fresh table of the same size. They go
+  in slot order from slot 0, each in its own step, and no marker is left. Those steps and their probes
+  belong to the operation that caused them, whose answer is unchanged.
+- A link gives the setting as `rebuild=on` or `rebuild=off`. One that doesn't give it has it off, and
+  one with any other value can't be read.
+
+## Words
+
+- "Appears exactly once" is about the table after each operation. During a search, a stored word is
+  drawn both in hand and in its slot, and a new word is out of sight while the table grows.
+- Words with different characters are different words, however alike they look, as `don't` and `don’t`
+  are.
+- While a word that Robin Hood displaced is in hand, the "home" label and the worked hash are its own.
 
 ## Where the brief is silent
 
