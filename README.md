@@ -102,6 +102,7 @@ hand, panics and isn't drawn.
 - Words with different characters are different words, however alike they look, as `don't` and `don’t`
   are.
 - While a word that Robin Hood displaced is in hand, the "home" label and the worked hash are its own.
+  They stay so for the step that puts it down, which says how far from home it lands.
 
 ## Where the brief is silent
 

@@ -1,6 +1,6 @@
 // Reads back the drawing and the figures, and compares them with answers worked out by hand. With
 // eight slots, the home of "cat", "pig" and "ram" is 6, of "ant" 7, and of "cod" 0.
-import test_tabs { BrowserTab, css }
+import test_tabs { BrowserTab, css, open_tab }
 import ./app
 import ./reading { enter, open_empty }
 
@@ -132,4 +132,20 @@ test "a marker is drawn where a word was removed, until another word takes the s
   expect tab.texts(css(".cell:has(.marker) .index")) == ["7"]
   enter(tab, "Add", "ant")
   expect tab.count(css(".marker")) == 0
+}
+
+test "the home label and the worked hash follow each displaced word, and then the new one again" {
+  tab = open_tab("/?table=robin_hood&slots=8&limit=75&do=add,a,b,c,i&at=4")
+
+  // A frame has the word in hand, the slot that's labeled, and the worked hash with its home.
+  var frames = List<Text>()
+  loop {
+    parts = [css(".in-hand .word"), css(".home .index"), css(".term b")]
+    frame = parts.map(part => tab.texts(part).join(" ")).join("|")
+    if frames.last() != frame { frames.push(frame) }
+    if tab.is_disabled("Next step") { break }
+    tab.click("Next step")
+  }
+
+  expect frames == ["i|1|105 1", "b|2|98 2", "c|3|99 3", "|3|99 3", "|1|105 1"]
 }

@@ -8,7 +8,6 @@ import ./rules/plan { Operation, Plan, Verb, check_length }
 import ./rules/run { Run, Turn }
 import ./rules/scene { Scene, board_of, scene_after }
 import ./rules/slots { Strategy }
-import ./rules/steps { Step }
 
 pub table Speed | label: Str | step_time: Duration | glide_ms: Int {
   slow          | "Slow"     | 3s                  | 600
@@ -42,7 +41,6 @@ pub live shown_run = @runs[Int(@strategy)]
 // This is none only when the sequence is empty.
 pub live turn: Turn? = @shown_run.turns.get(@turn_index)
 pub live last_step = (@turn?.steps.size else 1) - 1
-pub live step: Step? = if @turn is some(current) { current.steps.get(@step_index) } else { none }
 
 pub live shown_scene = match @turn {
   some(current) => scene_after(current, @step_index + 1)

@@ -16,8 +16,9 @@ pub data Scene {
   // While the table grows, this has the words that have yet to move.
   old_board: Board? = none,
   hand: Hand? = none,
-  // These describe the latest search: where it began, and where it has looked since.
-  home: Int? = none,
+  // The word whose home is labeled. A displaced word is the subject until the step after it lands.
+  subject: Text? = none,
+  // Where the latest search has looked.
   trail: List<Spot> = [],
   // The spot that the latest step was about.
   focus: Spot? = none,
@@ -72,9 +73,11 @@ pub fn Scene.word_count(self) -> Int {
   @board.entries.size + (@old_board?.entries.size else 0) + Int(@hand?.is_displaced else false)
 }
 
+pub fn Scene.home(self) -> Int? { @subject.map(word => home_of(word, @board.slot_count)) }
+
 fn Scene.play(edit self, step: Step, word: Str) {
   match step {
-    :go_home(slot) => (@hand, @home, @trail, @focus) = (Hand { word, slot }, slot, [], none)
+    :go_home(slot) => (@hand, @subject, @trail, @focus) = (Hand { word, slot }, word, [], none)
     :pass_word(spot) | :meet_word(spot) | :meet_empty(spot) => @look_at(spot)
     :pass_marker(slot) | :meet_richer(slot) | :stop_shifting(slot) => @look_at(Spot { slot })
     :finish_lap | :have_room => @focus = none
@@ -83,6 +86,7 @@ fn Scene.play(edit self, step: Step, word: Str) {
       richer = @board.lift(Spot { slot })
       @put_down(Spot { slot })
       @hand = Hand { word: richer, slot, is_displaced: true }
+      @subject = richer
     }
     :take_out(spot) => @discard(spot)
     :leave_marker(slot) => {
@@ -100,10 +104,10 @@ fn Scene.play(edit self, step: Step, word: Str) {
       // A chain is emptied from its front, so the word that moves is always the first link.
       if edit @old_board is some(smaller) { _ = smaller.lift(Spot { slot: from }) }
       for part in journey { @play(part, moved) }
-      @focus = @board.entry_of(moved)?.spot
+      (@subject, @focus) = (moved, @board.entry_of(moved)?.spot)
     }
     :drop_old_table => self = Scene { board: @board }
-    :finish(_) => (@hand, @focus) = (none, @board.entry_of(word)?.spot)
+    :finish(_) => (@hand, @subject, @focus) = (none, word, @board.entry_of(word)?.spot)
   }
 }
 

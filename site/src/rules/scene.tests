@@ -17,7 +17,9 @@ fn check_playback(whole: Run, index: Int) {
   for done, scene in scenes { check_words(turn, turn.steps[..done], scene) }
   for done, step in turn.steps {
     check_step(step, scenes[done], scenes[done + 1])
-    check_trail(scenes[done + 1], turn.start.slots is :chaining(_))
+    sought = if step is :move(moved, _, _) { moved } else { turn.operation.word }
+    check_trail(scenes[done + 1], sought, turn.start.slots is :chaining(_))
+    check_subject(step, sought, scenes[done], scenes[done + 1])
   }
 
   // It ends at the table that the operation really made.
@@ -56,7 +58,7 @@ fn check_step(step: Step, was: Scene, now: Scene) {
   (board, held) = (was.board, was.hand?.word else "")
   match step {
     :go_home(slot) =>
-      expect now.home == slot and slot == home_of(now.hand?.word else "", board.slot_count)
+      expect now.home() == slot and slot == home_of(now.hand?.word else "", board.slot_count)
     :pass_word(spot) => expect board.entry_at(spot) is some(entry) and entry.word != held
     :meet_word(spot) | :take_out(spot) => expect board.entry_of(held)?.spot == spot
     :meet_empty(spot) => expect board.entry_at(spot) is none and not board.markers.has(spot.slot)
@@ -84,14 +86,23 @@ fn check_step(step: Step, was: Scene, now: Scene) {
 }
 
 // The probes go on from home one at a time, and the word in hand keeps up with them.
-fn check_trail(scene: Scene, is_chained: Bool) {
-  home = scene.home else return
+fn check_trail(scene: Scene, sought: Str, is_chained: Bool) {
+  home = home_of(sought, scene.board.slot_count)
   for far, spot in scene.trail {
     slot = (home + far) % scene.board.slot_count
     expect spot == if is_chained { Spot { slot: home, link: far } } else { Spot { slot } }
   }
 
   if scene.hand is some(hand) { expect hand.slot == (scene.trail.last()?.slot else home) }
+}
+
+// The home that's labeled is that of the word in hand, or just put down, or else of the one sought.
+fn check_subject(step: Step, sought: Str, was: Scene, now: Scene) {
+  match step {
+    :grow(_) | :drop_old_table => expect now.subject is none
+    :place(_) => expect now.subject == was.hand?.word
+    else => expect now.subject == (now.hand?.word else sought)
+  }
 }
 
 test "the playback is true to a small, crowded table" (

@@ -23,9 +23,9 @@ pub view Fullness() {
 
 // Shows a word being turned into its home slot.
 pub view HashStrip() {
-  live word: Text? = match session.step {
-    some(:move(moved, _, _)) => moved
-    else => session.turn?.operation.word
+  live word: Text? = match session.shown_scene.subject {
+    some(subject) => subject
+    none => session.turn?.operation.word
   }
 
   <div class="hash-strip">

@@ -13,6 +13,7 @@ pub view Stage(shown: Scene, is_chained: Bool) {
   var window_width = Window.size().0
 
   live drawing = Picture(shown, is_chained, if @window_width < 700 { 4 } else { 8 })
+  live home = shown.home()
 
   task follow_window {
     loop {
@@ -49,7 +50,7 @@ pub view Stage(shown: Scene, is_chained: Bool) {
         <SlotCell
           cell={cell}
           height={@drawing.cell_height()}
-          is_home={not cell.is_old and shown.home == cell.slot}
+          is_home={not cell.is_old and @home == cell.slot}
         />
       }
       if not is_chained { <Hops trail={@drawing.trail}/> }
