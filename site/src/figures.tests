@@ -41,6 +41,17 @@ test "the comparison has each strategy's figures after the current operation" {
   expect column(tab, 7) == "3 3 3" and tab.is_visible("After operation 3, add cod")
 }
 
+test "the comparison has the cost of a miss after the current operation, and explains it" {
+  tab = open_empty()
+  expect column(tab, 8) == "1.00 1.00 1.00"
+  enter(tab, "Add", "a i q c")
+  expect tab.texts(css(".comparison thead th")).last() == "Miss"
+  expect column(tab, 8) == "1.50 2.25 2.00"
+  expect tab.has_text(css(".comparison"), "Miss is the probes that Find would take")
+  tab.click("Go to 2, add i")
+  expect column(tab, 8) == "1.25 1.38 1.38"
+}
+
 // The first slot's middle is 70 from the left, and the others follow at 108 each.
 fn place_of(tab: BrowserTab, word: Str) -> Text {
   tab.attribute(css(".token", showing: word), "style") else ""

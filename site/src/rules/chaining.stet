@@ -68,6 +68,13 @@ pub fn Chaining.search(self, word: Str, edit steps: List<Step>) -> Search {
   :opening(@chains[slot].size)
 }
 
+// A miss looks at each link, and then at the end of the chain.
+pub fn Chaining.miss_probes(self, home: Size) -> Int {
+  require home < @chains.size
+
+  @chains[home].size + 1
+}
+
 pub fn Chaining.put(edit self, word: Str, edit steps: List<Step>) {
   claim @has_placed(word, old self)
   claim @chains.size == old @chains.size and @word_count() == old @word_count() + 1

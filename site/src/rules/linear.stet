@@ -111,6 +111,17 @@ pub fn Linear.search(self, word: Str, edit steps: List<Step>) -> Search {
   if first_marker is some(slot) { :opening(slot) } else { :no_room }
 }
 
+// A miss looks at each slot up to the first empty one, or else at them all.
+pub fn Linear.miss_probes(self, home: Size) -> Int {
+  require home < @slots.size
+
+  for distance in 0..@slots.size {
+    if @slots[slot_after(home, distance, @slots.size)] is :empty { return distance + 1 }
+  }
+
+  @slots.size
+}
+
 pub fn Linear.put(edit self, word: Str, slot: Int, edit steps: List<Step>) {
   proved require @is_opening(word, slot)
   claim @has_placed(word, old self)

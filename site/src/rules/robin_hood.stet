@@ -129,6 +129,19 @@ pub fn RobinHood.search(self, word: Str, edit steps: List<Step>) -> Search {
   :no_room
 }
 
+// A miss looks at each slot up to the first that's empty or has a richer word, or else at them all.
+pub fn RobinHood.miss_probes(self, home: Size) -> Int {
+  require home < @slots.size
+
+  for distance in 0..@slots.size {
+    slot = slot_after(home, distance, @slots.size)
+    other = @slots[slot] else return distance + 1
+    if distance_at(other, slot, @slots.size) < distance { return distance + 1 }
+  }
+
+  @slots.size
+}
+
 // Carries the word forward from its opening, swapping it for any richer one, until a slot is empty.
 pub fn RobinHood.put(edit self, word: Str, opening: Int, edit steps: List<Step>) {
   proved require @is_opening(word, opening) and @word_count() < @slots.size

@@ -112,6 +112,17 @@ pub fn Slots.search(self, word: Str, edit steps: List<Step>) -> Search {
   }
 }
 
+// The probes that a search takes for a word that has this home, and isn't stored.
+pub fn Slots.miss_probes(self, home: Size) -> Int {
+  require home < @slot_count()
+
+  match self {
+    :chaining(it) => it.miss_probes(home)
+    :linear(it) => it.miss_probes(home)
+    :robin_hood(it) => it.miss_probes(home)
+  }
+}
+
 pub fn Slots.put(edit self, word: Str, at: Int, edit steps: List<Step>) {
   proved require @is_opening(word, at) and @word_count() < @slot_count()
   claim @has_placed(word, old self)

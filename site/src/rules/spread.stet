@@ -1,4 +1,5 @@
-// How far a table's words sit from home.
+// How far a table's words sit from home, and how far a miss has to go.
+import ./slots { Slots }
 import ./steps { Entry }
 
 // The last bar of the histogram has every distance from this one up.
@@ -21,4 +22,13 @@ pub fn farthest(entries: [Entry]) -> Int { entries.map(entry => entry.distance).
 pub fn average(entries: [Entry]) -> F64 {
   if entries.is_empty() { return 0.0 }
   F64(entries.sum(entry => entry.distance)) / F64(entries.size)
+}
+
+pub type MeanProbes = Decimal(2)
+
+// The probes of a miss, averaged over every slot as its home. A half is rounded up.
+pub fn average_miss(slots: Slots) -> MeanProbes {
+  var total = 0
+  for home in 0..slots.slot_count() { total += slots.miss_probes(home) }
+  MeanProbes.units((total * 200 / slots.slot_count() + 1) / 2)
 }

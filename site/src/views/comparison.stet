@@ -2,7 +2,7 @@
 import fields
 import extra/data_table { column }
 import ../rules/run { Run }
-import ../rules/spread { average, bar_counts, farthest }
+import ../rules/spread { average, average_miss, bar_counts, farthest }
 import ../rules/steps { Entry, count_probes }
 import ../session
 import ./histogram { Histogram }
@@ -14,6 +14,7 @@ pub data Score {
   markers: Int,
   probes: Int,
   total: Int,
+  miss: Text,
 }
 
 pub Score is fields.Fields
@@ -31,6 +32,7 @@ pub view Comparison() {
     column("markers", "Markers", sortable: false, numeric: true),
     column("probes", "Probes", sortable: false, numeric: true),
     column("total", "Probes so far", sortable: false, numeric: true),
+    column("miss", "Miss", sortable: false, numeric: true),
   ]
   live rows = data_table.table(@scores, score => score.strategy, @columns)
 
@@ -60,6 +62,10 @@ pub view Comparison() {
       "A probe is one look at a slot, a link or the end of a chain. Finding a stored word takes one "
       "probe more than its distance."
     </p>
+    <p class="muted">
+      "Miss is the probes that Find would take for a word that isn’t stored, averaged over every "
+      "slot as its home."
+    </p>
   </section>
 }
 
@@ -77,5 +83,6 @@ fn score_of(whole: Run, done: Int) -> Score {
     markers: whole.table_after(done).slots.markers().size,
     probes: probes.last() else 0,
     total: probes.sum(),
+    miss: "{average_miss(whole.table_after(done).slots)}",
   }
 }
