@@ -2,7 +2,7 @@
 // eight slots, the home of "cat", "pig" and "ram" is 6, of "ant" 7, and of "cod" 0.
 import test_tabs { BrowserTab, css, open_tab }
 import ./app
-import ./reading { enter, open_empty }
+import ./reading { enter, finish, open_empty, slot_counts }
 
 with test_tabs
 
@@ -159,4 +159,22 @@ test "the home label and the worked hash follow each displaced word, and then th
   }
 
   expect frames == ["i|1|105 1", "b|2|98 2", "c|3|99 3", "|3|99 3", "|1|105 1"]
+}
+
+test "in linear probing the meter counts markers and empty slots, apart from the words" {
+  sequence = "add,a,b,c,d;remove,a,b,c;add,e,f,g,h;remove,e,f,g;find,x"
+  tab = open_tab("/?table=linear&slots=8&limit=75&do={sequence}&at=5")
+  expect slot_counts(tab) == "4 words, 0 markers, 4 empty"
+  tab.click("Finish one operation")
+  expect slot_counts(tab) == "3 words, 1 marker, 4 empty"
+  finish(tab)
+  expect slot_counts(tab) == "2 words, 6 markers, 0 empty"
+  expect tab.texts(css(".fullness p")) == ["2 in 8 slots · 25% full · grows past 6"]
+  expect tab.attribute(css(".gauge .filled"), "style") == "width: 25%;"
+  expect tab.attribute(css(".gauge .hatched"), "style") == "width: 75%;"
+  expect tab.is_visible("That took 8 probes.") and column(tab, 8) == "1.25 8.00 1.25"
+  for strategy in ["Chaining", "Robin Hood"] {
+    tab.click(strategy)
+    expect slot_counts(tab) == ""
+  }
 }

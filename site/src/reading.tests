@@ -22,4 +22,6 @@ pub fn contents(tab: BrowserTab) -> Text { tab.attribute(css(".stage svg"), "ari
 
 pub fn headline(tab: BrowserTab) -> Text { tab.texts(css(".narration h2")).join("") }
 
+pub fn slot_counts(tab: BrowserTab) -> Text { tab.texts(css(".fullness li")).join(", ") }
+
 pub fn listed_words(tab: BrowserTab) -> Text { tab.texts(css(".operand")).join(" ") }

@@ -73,6 +73,9 @@ pub fn Scene.word_count(self) -> Int {
   @board.entries.size + (@old_board?.entries.size else 0) + Int(@hand?.is_displaced else false)
 }
 
+// The slots that are left once each stored word and marker has one. This doesn't suit chaining.
+pub fn Scene.empty_count(self) -> Int { @board.slot_count - @word_count() - @board.markers.size }
+
 pub fn Scene.home(self) -> Int? { @subject.map(word => home_of(word, @board.slot_count)) }
 
 fn Scene.play(edit self, step: Step, word: Str) {

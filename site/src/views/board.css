@@ -17,7 +17,7 @@ header {
 }
 
 header :global([role="tablist"]) { border: none; box-shadow: none; }
-header :global([role="tab"]) { height: 3.1rem; color: var(--board-muted); font-size: 0.98rem; font-weight: 600; }
+header :global([role="tab"]) { height: 3.7rem; color: var(--board-muted); font-size: 0.98rem; font-weight: 600; }
 header :global([role="tab"][aria-selected="true"]) { color: white; }
 .board :global([role="tabpanel"]) { margin: 0; padding: 0 0 0.5rem; }
 

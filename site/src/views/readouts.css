@@ -1,8 +1,19 @@
-.fullness { display: grid; gap: 0.3rem; color: var(--board-muted); font-size: 0.8rem; }
+.fullness { display: grid; gap: 0.3rem; color: var(--board-muted); font-size: 0.8rem; line-height: 1.2; }
 .fullness b { color: white; }
-.gauge { position: relative; height: 5px; border-radius: 3px; background: var(--board-line); }
+.fullness ul { display: flex; gap: 0.8rem; margin: 0; padding: 0; list-style: none; }
+.fullness li { display: flex; align-items: center; gap: 0.3rem; margin: 0; }
+.gauge { position: relative; display: flex; height: 7px; border-radius: 3px; background: var(--board-line); }
 .filled { height: 100%; border-radius: 3px; background: var(--board-accent); transition: width 300ms; }
-.limit { position: absolute; top: -3px; width: 2px; height: 11px; background: white; }
+.limit { position: absolute; top: -2px; width: 2px; height: 11px; background: white; }
+.swatch { width: 0.7rem; height: 0.7rem; border-radius: 2px; }
+.vacant { background: var(--board-line); }
+
+/* Markers fill the gauge from its far end, so that they don't seem to count toward the limit. */
+.hatched {
+  margin-inline-start: auto;
+  background: repeating-linear-gradient(120deg, var(--board-muted) 0 2px, var(--board) 2px 4px);
+  transition: width 300ms;
+}
 
 .hash-strip {
   display: flex;

@@ -7,6 +7,7 @@ import ../session
 pub view Fullness() {
   live words = session.shown_scene.word_count()
   live slot_count = session.shown_scene.board.slot_count
+  live markers = session.shown_scene.board.markers.size
   live limit = session.open_plan.limit
 
   <div class="fullness">
@@ -16,8 +17,16 @@ pub view Fullness() {
     </p>
     <div class="gauge" aria-hidden="true">
       <div class="filled" style.width="{F64(@words) * 100.0 / F64(@slot_count)}%"></div>
+      <div class="hatched" style.width="{F64(@markers) * 100.0 / F64(@slot_count)}%"></div>
       <div class="limit" style.left="{@limit}%"></div>
     </div>
+    if session.strategy is :linear {
+      <ul>
+        <li><span class="swatch filled"></span>{@words.with_noun("word", "words")}</li>
+        <li><span class="swatch hatched"></span>{@markers.with_noun("marker", "markers")}</li>
+        <li><span class="swatch vacant"></span>"{session.shown_scene.empty_count()} empty"</li>
+      </ul>
+    }
   </div>
 }
 
