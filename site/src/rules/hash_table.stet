@@ -12,6 +12,7 @@ pub type HashTable {
   pub readonly slots: Slots,
   pub readonly word_count: Int,
   pub readonly limit: LimitPercent,
+  pub readonly clears_markers: Bool,
 }
   // No word is stored twice.
   claim every word: Text { @slots.copies(word) <= 1 }
@@ -23,12 +24,13 @@ pub fn HashTable.new(
   strategy: Strategy,
   slot_count: FirstSlotCount,
   limit: LimitPercent,
+  clears_markers: Bool = false,
 ) -> HashTable {
   claim result.slots.strategy() == strategy
   claim result.slots.slot_count() == slot_count and result.limit == limit
   claim every word: Text { result.slots.copies(word) == 0 }
 
-  HashTable { slots: Slots(strategy, slot_count), word_count: 0, limit }
+  HashTable { slots: Slots(strategy, slot_count), word_count: 0, limit, clears_markers }
 }
 
 pub fn HashTable.find(self, word: Str, edit steps: List<Step>) -> Bool {
@@ -65,8 +67,10 @@ pub fn HashTable.add(edit self, word: Str, edit steps: List<Step>) -> Bool {
   if search is :opening(at) and @word_count < capacity(@slots.slot_count(), @limit) {
     steps.push(:have_room)
     @slots.put(word, at, edit steps)
+    if @clears_markers { rebuild_if_clogged(edit @slots, edit steps) }
   } else {
-    @slots = doubled(@slots, edit steps)
+    steps.push(:grow(2 * @slots.slot_count()))
+    @slots = moved_to(2 * @slots.slot_count(), @slots, edit steps)
     put_new(edit @slots, word, edit steps)
   }
 
@@ -88,6 +92,7 @@ pub fn HashTable.remove(edit self, word: Str, edit steps: List<Step>) -> Bool {
 
   :found(at) = @slots.search(word, edit steps) else return false
   @slots.erase(word, at, edit steps)
+  if @clears_markers { rebuild_if_clogged(edit @slots, edit steps) }
   @word_count -= 1
   true
 }
@@ -105,31 +110,42 @@ pub fn removal_hides_nothing(take words: HashTable, removed: Str, other: Str) ->
 // The most words that a table may hold. Markers don't count.
 pub fn capacity(slot_count: SlotCount, limit: LimitPercent) -> Int { slot_count * limit / 100 }
 
-// Moves every word to twice as many slots. Any markers are left behind.
-fn doubled(smaller: Slots, edit steps: List<Step>) -> Slots {
-  proved require smaller.word_count() <= smaller.slot_count()
-  proved require every word: Text { smaller.copies(word) <= 1 }
-  claim result.strategy() == smaller.strategy() and result.slot_count() == 2 * smaller.slot_count()
-  claim result.word_count() == smaller.word_count()
-  claim every word: Text { result.copies(word) == smaller.copies(word) }
+fn rebuild_if_clogged(edit slots: Slots, edit steps: List<Step>) {
+  proved require slots.word_count() <= slots.slot_count()
+  proved require every word: Text { slots.copies(word) <= 1 }
 
-  var larger = Slots(smaller.strategy(), 2 * smaller.slot_count())
-  steps.push(:grow(larger.slot_count()))
-  entries = smaller.entries()
+  :linear(probed) = slots else return
+  marker_count = probed.slots.count(slot => slot is :marker)
+  empty_count = probed.slots.count(slot => slot is :empty)
+  if marker_count <= empty_count { return }
+  steps.push(:rebuild(marker_count, empty_count))
+  slots = moved_to(slots.slot_count(), slots, edit steps)
+}
+
+// Moves every word to a fresh table, in the order of the slots. Any markers are left behind.
+fn moved_to(slot_count: SlotCount, source: Slots, edit steps: List<Step>) -> Slots {
+  proved require source.word_count() <= slot_count
+  proved require every word: Text { source.copies(word) <= 1 }
+  claim result.strategy() == source.strategy() and result.slot_count() == slot_count
+  claim result.word_count() == source.word_count()
+  claim every word: Text { result.copies(word) == source.copies(word) }
+
+  var fresh = Slots(source.strategy(), slot_count)
+  entries = source.entries()
   for moved, entry in entries {
-    invariant larger.strategy() == smaller.strategy()
-    invariant larger.slot_count() == 2 * smaller.slot_count() and larger.word_count() == moved
+    invariant fresh.strategy() == source.strategy()
+    invariant fresh.slot_count() == slot_count and fresh.word_count() == moved
     invariant every word: Text {
-      larger.copies(word) == entries[..moved].count(earlier => earlier.word == word)
+      fresh.copies(word) == entries[..moved].count(earlier => earlier.word == word)
     }
 
     var journey = List<Step>()
-    put_new(edit larger, entry.word, edit journey)
+    put_new(edit fresh, entry.word, edit journey)
     steps.push(:move(entry.word, entry.spot.slot, journey))
   }
 
   steps.push(:drop_old_table)
-  larger
+  fresh
 }
 
 fn put_new(edit slots: Slots, word: Str, edit steps: List<Step>) {

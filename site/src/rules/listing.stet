@@ -57,6 +57,7 @@ table cue_of(step: Step, verb: Verb) -> Str {
   :stop_shifting(_) | _       => "stop_shifting"
   :have_room        | _       => "have_room"
   :grow(_)          | _       => "grow"
+  :rebuild(_, _)    | _       => "rebuild"
   :move(_, _, _)    | _       => "move"
   :drop_old_table   | _       => "drop_old_table"
   :finish(true)     | :add    => "duplicate"

@@ -58,6 +58,12 @@ fn Narrator.tell(self, step: Step) -> Remark {
       "{@fullness()}, which is past the {@turn.start.limit}% limit. "
         + "First, every word moves to a table of {size}.",
     )
+    :rebuild(markers, empty) => Remark(
+      "Time to rebuild",
+      "That leaves {markers.with_noun("marker", "markers")} and "
+        + "{empty.with_noun("empty slot", "empty slots")}. Markers outnumber empty slots, so "
+        + "a fresh table of the same size takes this one’s place.",
+    )
     :move(word, from, journey) => @move(word, from, journey)
     :drop_old_table => @drop_old_table()
     :finish(was_there) => @finish(was_there)
@@ -153,12 +159,18 @@ fn Narrator.move(self, word: Str, from: Int, journey: [Step]) -> Remark {
     "which is taken, so it goes on to slot {entry.spot.slot}"
   }
 
-  Remark("Move “{word}”", "It leaves old slot {from}. Its new home is slot {home}, {landing}.")
+  its_home = if @turn.rebuilds() { "Its home is still" } else { "Its new home is" }
+  Remark("Move “{word}”", "It leaves old slot {from}. {its_home} slot {home}, {landing}.")
 }
 
 fn Narrator.drop_old_table(self) -> Remark {
-  markers = @turn.start.slots.markers().size
+  markers = @was.old_board?.markers.size else panic("a step drops a table that isn't there")
   extra = if markers > 0 { ", along with its {markers.with_noun("marker", "markers")}" } else { "" }
+  if @turn.rebuilds() {
+    headline = if @now.word_count() == 0 { "No word to move" } else { "Every word has moved" }
+    return Remark(headline, "The old table is thrown away{extra}. The fresh one has none.")
+  }
+
   Remark("Every word has moved", "The old table is thrown away{extra}. Now back to “{@word}”.")
 }
 
@@ -173,7 +185,14 @@ fn Narrator.finish(self, was_there: Bool) -> Remark {
   }
 
   has_grown = @now.board.slot_count > @turn.start.slots.slot_count()
-  extra = if has_grown { ", counting the move to a larger table" } else { "" }
+  extra = if has_grown {
+    ", counting the move to a larger table"
+  } else if @turn.rebuilds() {
+    ", counting the rebuild"
+  } else {
+    ""
+  }
+
   Remark(headline, "That took {count_probes(@turn.steps).with_noun("probe", "probes")}{extra}.")
 }
 

@@ -1,11 +1,18 @@
-import ./hash_table { LimitPercent }
+import ./hash_table { FirstSlotCount, LimitPercent }
 import ./plan { Plan, Verb, read_operations }
-import ./plans { Length, Pick, crowded_plan, small_world, varied_plan }
+import ./plans { Length, Pick, churning_plan, crowded_plan, small_world, varied_plan }
 import ./run { Run }
 
 // All that's said about the last operation.
-fn story(text: Str, strategy: Strategy, limit: LimitPercent = 75) -> List<Text> {
-  turns = Run(Plan { operations: read_operations(text), limit }, strategy).turns
+fn story(
+  text: Str,
+  strategy: Strategy,
+  slot_count: FirstSlotCount = 8,
+  limit: LimitPercent = 75,
+  clears_markers: Bool = false,
+) -> List<Text> {
+  operations = read_operations(text)
+  turns = Run(Plan { operations, slot_count, limit, clears_markers }, strategy).turns
   turn = turns[turns.size - 1]
   remarks = List.filled_by(turn.steps.size, index => narrate(turn, index))
   remarks.map(remark => "{remark.headline}: {remark.detail}")
@@ -40,6 +47,36 @@ test "each move names the old slot, the new home and where the word lands" {
     "Move “cat”: It leaves old slot 6. Its new home is slot 6, which is free.",
     "Move “elm”: It leaves old slot 7. Its new home is slot 6, which is taken, so it goes on to slot 7.",
   ]
+}
+
+test "a rebuild gives its two counts, and ends with the operation's own answer" {
+  expect story("add a i q y; remove a i q; add e; remove e", :linear, clears_markers: true)[3..]
+    == [
+      "Time to rebuild: That leaves 4 markers and 3 empty slots. Markers outnumber empty slots, so a fresh table of the same size takes this one’s place.",
+      "Move “y”: It leaves old slot 4. Its home is still slot 1, which is free.",
+      "Every word has moved: The old table is thrown away, along with its 4 markers. The fresh one has none.",
+      "Removed “e”: That took 2 probes, counting the rebuild.",
+    ]
+}
+
+test "a rebuild with no words doesn't say that any moved" {
+  text = "add a; remove a; add b; remove b; add c; remove c"
+  expect story(text, :linear, slot_count: 5, clears_markers: true)[4]
+    == "No word to move: The old table is thrown away, along with its 3 markers. The fresh one has none."
+}
+
+test "no rebuild is called growing, and nothing else is called a rebuild" (
+  seed: Int,
+  length: Length,
+) {
+  for turn in Run(churning_plan(seed, length: length), :linear).turns {
+    remarks = List.filled_by(turn.steps.size, index => narrate(turn, index))
+    told = remarks.map(remark => "{remark.headline}: {remark.detail}").join(" ")
+    expect told.contains("rebuild") == turn.rebuilds()
+    if turn.rebuilds() {
+      expect not ["grow", "larger", "Too full", "new home"].any(phrase => told.contains(phrase))
+    }
+  }
 }
 
 test "an operation that changes nothing says so" {

@@ -11,7 +11,7 @@ pub const link_pitch = 48
 const margin = 16
 const caption_height = 26
 
-// The word in hand travels in a lane above each row. None is in hand while the table grows.
+// The word in hand travels in a lane above each row. None is in hand while there are two tables.
 const lane_height = 46
 
 // A point is the middle of a part's top edge.
@@ -22,11 +22,11 @@ pub data Cell { key id: Text, slot: Int, at: Point, is_old: Bool, has_marker: Bo
 // A word. It keeps its id as it moves, which lets it glide. One that's in hand has no distance.
 pub data Token { key id: Text, word: Text, at: Point, distance: Int?, is_old: Bool = false }
 
-pub data Caption { key slot_count: Int, text: Text, y: Int }
+pub data Caption { key text: Text, y: Int }
 
 pub data Picture {
   is_chained: Bool,
-  is_growing: Bool,
+  is_moving: Bool,
   columns: Int,
   height: Int = margin,
   captions: List<Caption> = [],
@@ -43,17 +43,19 @@ pub fn Picture.cell_height(self) -> Int {
 }
 
 pub fn Picture.new(scene: Scene, is_chained: Bool, columns: Int) -> Picture {
-  var picture = Picture { is_chained, is_growing: scene.old_board is not none, columns }
-  if scene.old_board is some(smaller) {
-    picture.add_caption("Old table", smaller)
-    _ = picture.add_board(smaller, is_old: true)
-    picture.add_caption("New table", scene.board)
+  var picture = Picture { is_chained, is_moving: scene.old_board is not none, columns }
+  if scene.old_board is some(source) {
+    // A slot's id has its table's size, which in a rebuild isn't enough to tell the two apart.
+    is_rebuild = source.slot_count == scene.board.slot_count
+    picture.add_caption("Old table", source)
+    _ = picture.add_board(source, is_old: true, id_prefix: if is_rebuild { "old " } else { "" })
+    picture.add_caption(if is_rebuild { "Fresh table" } else { "New table" }, scene.board)
   }
 
   tops = picture.add_board(scene.board)
 
   // A search looks past the end of a chain, into the next row's lane. The last row has none.
-  if is_chained and not picture.is_growing { picture.height += link_pitch }
+  if is_chained and not picture.is_moving { picture.height += link_pitch }
   picture.trail = scene.trail.map(spot => picture.point_of(spot, tops))
   picture.focus = scene.focus.map(spot => picture.point_of(spot, tops))
   if scene.hand is some(hand) {
@@ -70,19 +72,24 @@ pub fn Picture.new(scene: Scene, is_chained: Bool, columns: Int) -> Picture {
 
 fn Picture.add_caption(edit self, name: Str, board: Board) {
   text = "{name}, {board.slot_count} slots"
-  @captions.push(Caption { slot_count: board.slot_count, text, y: @height })
+  @captions.push(Caption { text, y: @height })
   @height += caption_height
 }
 
 // Returns the point of each slot.
-fn Picture.add_board(edit self, board: Board, is_old: Bool = false) -> List<Point> {
+fn Picture.add_board(
+  edit self,
+  board: Board,
+  is_old: Bool = false,
+  id_prefix: Str = "",
+) -> List<Point> {
   left = (@width() - (min(@columns, board.slot_count) - 1) * pitch) / 2
   var tops = List<Point>()
   for first in 0..board.slot_count by @columns {
-    @height += if @is_growing { 4 } else { lane_height }
+    @height += if @is_moving { 4 } else { lane_height }
     for slot in first..min(first + @columns, board.slot_count) {
       at = Point { x: left + (slot - first) * pitch, y: @height }
-      id = "{slot} of {board.slot_count}"
+      id = "{id_prefix}{slot} of {board.slot_count}"
       @cells.push(Cell { id, slot, at, is_old, has_marker: board.markers.has(slot) })
       tops.push(at)
     }

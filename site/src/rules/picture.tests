@@ -1,5 +1,5 @@
-import ./plans { Length, varied_plan }
-import ./run { Run }
+import ./plans { Length, churning_plan, varied_plan }
+import ./run { Run, Turn }
 import ./scene { scene_after }
 import ./slots { Strategy }
 import ./steps { Entry }
@@ -42,16 +42,27 @@ test "a picture reads back as its scene, and no word hides another" (
   turns = Run(varied_plan(seed, length: length), strategy).turns
   for chosen in [turns.last(), turns.last_where(it => it.steps.has(:drop_old_table))] {
     turn = chosen else continue
-    for done in 1..=turn.steps.size {
-      scene = scene_after(turn, done)
-      picture = Picture(scene, strategy is :chaining, if is_narrow { 4 } else { 8 })
-      expect read_board(picture) == in_order(scene.board)
-      expect read_board(picture, is_old: true) == scene.old_board.map(in_order)
+    check_pictures(turn, is_narrow)
+  }
+}
 
-      in_hand = picture.tokens.filter(token => token.distance is none).map(token => token.word)
-      expect in_hand.size <= 1 and in_hand.first() == scene.hand?.word
-      expect Set.of(picture.tokens.map(token => token.id)).size == picture.tokens.size
-      expect Set.of(picture.tokens.map(token => token.at)).size == picture.tokens.size
-    }
+test "the two tables of a rebuild are drawn apart" (seed: Int, length: Length, is_narrow: Bool) {
+  turns = Run(churning_plan(seed, length: length), :linear).turns
+  if turns.last_where(it => it.rebuilds()) is some(turn) { check_pictures(turn, is_narrow) }
+}
+
+fn check_pictures(turn: Turn, is_narrow: Bool) {
+  for done in 1..=turn.steps.size {
+    scene = scene_after(turn, done)
+    picture = Picture(scene, turn.start.slots is :chaining(_), if is_narrow { 4 } else { 8 })
+    expect read_board(picture) == in_order(scene.board)
+    expect read_board(picture, is_old: true) == scene.old_board.map(in_order)
+
+    in_hand = picture.tokens.filter(token => token.distance is none).map(token => token.word)
+    expect in_hand.size <= 1 and in_hand.first() == scene.hand?.word
+    expect Set.of(picture.tokens.map(token => token.id)).size == picture.tokens.size
+    expect Set.of(picture.tokens.map(token => token.at)).size == picture.tokens.size
+    expect Set.of(picture.cells.map(cell => cell.id)).size == picture.cells.size
+    expect Set.of(picture.captions.map(caption => caption.text)).size == picture.captions.size
   }
 }

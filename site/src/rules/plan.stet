@@ -15,6 +15,7 @@ pub data Plan {
   operations: List<Operation> = [],
   slot_count: FirstSlotCount = 8,
   limit: LimitPercent = 75,
+  clears_markers: Bool = false,
 }
 
 // Something that's wrong with what was typed, and the line that it's on, counted from 1.

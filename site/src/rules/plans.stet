@@ -45,6 +45,28 @@ pub fn varied_plan(seed: Int, length: Length = max_operations) -> Plan {
   Plan { operations, slot_count, limit }
 }
 
+// A plan that has rebuilding on. It keeps its number of words about level, so markers pile up.
+pub fn churning_plan(seed: Int, length: Length = max_operations) -> Plan {
+  var rng = random.new(seed), operations = List<Operation>(), stored = List<Text>()
+  (slot_count, limit) =
+    (rng.between(4, 16), if rng.chance(0.5) { 100 } else { rng.between(25, 100) })
+  level = rng.between(1, slot_count + 2)
+  for _ in 0..length {
+    if stored.size >= level or (not stored.is_empty() and rng.chance(0.4)) {
+      at = rng.below(stored.size)
+      verb = if rng.chance(0.8) { Verb.remove } else { Verb.all[rng.below(3)] }
+      operations.push(Operation { verb, word: stored[at] })
+      if verb is :remove { _ = stored.remove(at) }
+    } else {
+      word = make_word(edit rng, slot_count)
+      operations.push(Operation { verb: :add, word })
+      stored.push(word)
+    }
+  }
+
+  Plan { operations, slot_count, limit, clears_markers: true }
+}
+
 const letters = ["a", "e", "q", "z", "A", "Z", "0", "9", "-", "_", "'", "’", "é", "я", "語", "𐐀"]
 
 fn make_word(edit rng: Rng, slot_count: Int) -> Text {
@@ -66,14 +88,14 @@ fn spell(edit rng: Rng, pieces: [Str], count: Int) -> Text {
 
 // One run for each operation on each table of four slots that these words can lead to. That's its
 // last operation. Their homes are 2, 2, 3, 3 and 0, and whichever comes fifth grows the table.
-pub fn small_world(strategy: Strategy) -> List<Run> {
+pub fn small_world(strategy: Strategy, clears_markers: Bool = false) -> List<Run> {
   var runs = List<Run>(), reached = Set<Slots>(), waiting = Deque<List<Operation>>()
   waiting.push_back([])
   while waiting.pop_front() is some(earlier) {
     for verb in Verb.all {
       for word in ["cat", "bee", "ant", "fox", "cod"] {
         operations = earlier + [Operation { verb, word }]
-        whole = Run(Plan { operations, slot_count: 4, limit: 100 }, strategy)
+        whole = Run(Plan { operations, slot_count: 4, limit: 100, clears_markers }, strategy)
         if whole.end.slots.slot_count() == 4 and reached.add(whole.end.slots) {
           waiting.push_back(operations)
         }

@@ -21,3 +21,13 @@ test "varied plans reach the cases that are easy to miss" {
     step => step is :move(_, _, journey) and journey.count(part => part is :swap(_)) > 1
   )
 }
+
+test "churning plans rebuild after adds and removes, in tables that have grown too" {
+  turns = List.filled_by(50, seed => Run(churning_plan(seed), :linear)).flat_map(it => it.turns)
+  rebuilt = turns.filter(turn => turn.rebuilds())
+  for verb in [Verb.add, :remove] {
+    expect rebuilt.count(turn => turn.operation.verb == verb) > 30
+  }
+
+  expect rebuilt.any(turn => turn.start.slots.slot_count() > 16)
+}

@@ -7,6 +7,8 @@ import ./steps { Entry, Step, probes_in }
 // One operation, with the table that it began with and the steps that it took.
 pub data Turn { operation: Operation, start: HashTable, steps: List<Step> }
 
+pub fn Turn.rebuilds(self) -> Bool { @steps.any(step => step is :rebuild(_, _)) }
+
 // Other files can't make or change one, so the claims of `Run.new` hold for any that the page has.
 pub type Run { pub readonly turns: List<Turn>, pub readonly end: HashTable }
 
@@ -79,7 +81,8 @@ pub fn Run.new(plan: Plan, strategy: Strategy) -> Run {
   claim terminates
   claim never panics
 
-  var words = HashTable(strategy, plan.slot_count, plan.limit), turns = List<Turn>()
+  var words = HashTable(strategy, plan.slot_count, plan.limit, clears_markers: plan.clears_markers)
+  var turns = List<Turn>()
   for operation in plan.operations {
     start = copy words
     var steps = List<Step>()

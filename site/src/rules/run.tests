@@ -1,4 +1,8 @@
+import ./hash_table { FirstSlotCount, LimitPercent }
 import ./plan { read_operations }
+import ./plans { Length, churning_plan }
+import ./spread { average_miss }
+import ./steps { count_probes }
 
 fn tables_of(whole: Run) -> List<HashTable> {
   List.filled_by(whole.turns.size + 1, done => copy whole.table_after(done))
@@ -21,4 +25,78 @@ test "each operation says whether its word was there, and only a new word grows 
 test "an empty sequence leaves the table that was asked for" {
   expect tables_of(Run(Plan { slot_count: 5, limit: 33 }, :robin_hood))
     == [HashTable(:robin_hood, 5, 33)]
+}
+
+// The hash of "a" is 97, of "b" 98, and so on.
+fn rebuilding(text: Str, slot_count: FirstSlotCount = 8, limit: LimitPercent = 75) -> Run {
+  Run(Plan { operations: read_operations(text), slot_count, limit, clears_markers: true }, :linear)
+}
+
+fn causes(whole: Run) -> List<Text> {
+  whole.turns.filter(turn => turn.rebuilds()).map(turn => turn.operation.label())
+}
+
+fn moves(turn: Turn) -> Text {
+  var words = List<Text>()
+  for step in turn.steps {
+    if step is :move(word, _, _) { words.push(word) }
+  }
+
+  words.join(" ")
+}
+
+fn layout(words: HashTable) -> Text {
+  var slots: List<Text> = List.filled(words.slots.slot_count(), "_")
+  for entry in words.slots.entries() { slots[entry.spot.slot] = entry.word }
+  for slot in words.slots.markers() { slots[slot] = "†" }
+  "{slots.join("")}, miss {average_miss(words.slots)}"
+}
+
+test "an add rebuilds once markers outnumber empty slots, and not at a tie" {
+  whole = rebuilding("add a b c d; remove a b c; add e f g h; remove e f g; find x")
+  expect causes(whole) == ["add f"] and layout(whole.table_after(8)) == "_†††de__, miss 2.88"
+  turn = whole.turns[8]
+  expect turn.steps.has(:rebuild(3, 2)) and moves(turn) == "d e f" and count_probes(turn.steps) == 4
+  expect turn.steps.last() == :finish(false)
+  expect layout(whole.table_after(9)) == "____def_, miss 1.75"
+  expect count_probes(whole.turns[14].steps) == 2
+}
+
+test "a remove's rebuild brings a word home, but only with the setting on" {
+  text = "add a i q y; remove a i q; add e; remove e; find y"
+  whole = rebuilding(text)
+  turn = whole.turns[8]
+  expect causes(whole) == ["remove e"] and turn.steps.has(:rebuild(4, 3))
+  expect count_probes(turn.steps) == 2 and turn.steps.last() == :finish(true)
+  expect layout(whole.end) == "_y______, miss 1.13" and count_probes(whole.turns[9].steps) == 1
+
+  plain = Run(Plan { operations: read_operations(text) }, :linear)
+  expect causes(plain) == [] and count_probes(plain.turns[9].steps) == 4
+}
+
+test "a rebuild goes in slot order, even if that sends a word farther from home" {
+  whole = rebuilding("add c g a b; remove a", slot_count: 4, limit: 100)
+  expect layout(whole.table_after(4)) == "gabc, miss 4.00" and causes(whole) == ["remove a"]
+  expect moves(whole.turns[4]) == "g b c" and count_probes(whole.turns[4].steps) == 5
+  expect layout(whole.end) == "c_bg, miss 2.50"
+}
+
+test "an add that grows the table moves the words once, and doesn't rebuild" {
+  whole = rebuilding("add a b; remove a b; add c d e f g", limit: 50)
+  expect layout(whole.table_after(8)) == "_††cdef_, miss 3.63" and causes(whole) == []
+  expect whole.end.slots.slot_count() == 16 and moves(whole.turns[8]) == "c d e f"
+}
+
+test "a table with no words is rebuilt too" {
+  whole = rebuilding("add a; remove a; add b; remove b; add c; remove c", slot_count: 5)
+  expect causes(whole) == ["remove c"] and moves(whole.turns[5]) == ""
+  expect layout(whole.end) == "_____, miss 1.00"
+}
+
+test "the setting changes no step of chaining or Robin Hood" (seed: Int, length: Length) {
+  chosen = churning_plan(seed, length: length)
+  for strategy in [Strategy.chaining, :robin_hood] {
+    expect Run(chosen, strategy).turns.map(turn => turn.steps)
+      == Run(Plan { ..chosen, clears_markers: false }, strategy).turns.map(turn => turn.steps)
+  }
 }

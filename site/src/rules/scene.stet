@@ -13,7 +13,7 @@ pub data Hand { word: Text, slot: Int, is_displaced: Bool = false }
 
 pub data Scene {
   board: Board,
-  // While the table grows, this has the words that have yet to move.
+  // While the table grows or is rebuilt, this has the words that have yet to move.
   old_board: Board? = none,
   hand: Hand? = none,
   // The word whose home is labeled. A displaced word is the subject until the step after it lands.
@@ -103,9 +103,13 @@ fn Scene.play(edit self, step: Step, word: Str) {
       @focus = Spot { slot: to }
     }
     :grow(slot_count) => self = Scene { board: Board { slot_count }, old_board: @board }
+    :rebuild(_, _) => self = Scene {
+      board: Board { slot_count: @board.slot_count },
+      old_board: @board,
+    }
     :move(moved, from, journey) => {
       // A chain is emptied from its front, so the word that moves is always the first link.
-      if edit @old_board is some(smaller) { _ = smaller.lift(Spot { slot: from }) }
+      if edit @old_board is some(source) { _ = source.lift(Spot { slot: from }) }
       for part in journey { @play(part, moved) }
       (@subject, @focus) = (moved, @board.entry_of(moved)?.spot)
     }

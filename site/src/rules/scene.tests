@@ -1,6 +1,6 @@
 import ./hash_table { LimitPercent }
 import ./plan { Plan, Verb, read_operations }
-import ./plans { Length, Pick, crowded_plan, small_world, varied_plan }
+import ./plans { Length, Pick, churning_plan, crowded_plan, small_world, varied_plan }
 import ./run { Run }
 import ./slots { Strategy }
 import ./steps { count_probes }
@@ -39,7 +39,7 @@ fn check_words(turn: Turn, played: [Step], scene: Scene) {
   if is_taken_out { stored.retain(word => word != own) }
 
   var seen = scene.board.entries.map(entry => entry.word), sought: Text? = none
-  if scene.old_board is some(smaller) { seen.append(smaller.entries.map(entry => entry.word)) }
+  if scene.old_board is some(source) { seen.append(source.entries.map(entry => entry.word)) }
   if scene.hand is some(hand) {
     if hand.is_displaced { seen.push(hand.word) } else { sought = hand.word }
   }
@@ -71,7 +71,12 @@ fn check_step(step: Step, was: Scene, now: Scene) {
     :shift_back(from, to) => expect from == (to + 1) % board.slot_count
     :stop_shifting(slot) => expect (board.entry_at(Spot { slot })?.distance else 0) == 0
     :grow(slot_count) => expect now.old_board == board and slot_count == 2 * board.slot_count
+    :rebuild(markers, empty) => {
+      expect now.old_board == board and now.board == Board { slot_count: board.slot_count }
+      expect markers == board.markers.size and empty == was.empty_count() and markers > empty
+    }
     :move(word, from, _) => {
+      expect was.old_board is some(source) and source.entries.all(entry => entry.spot.slot >= from)
       expect was.old_board?.entry_of(word)?.spot.slot == from
       expect now.board.entries.size == board.entries.size + 1
       expect now.board.entry_of(word) is some(entry) and now.focus == entry.spot
@@ -81,7 +86,7 @@ fn check_step(step: Step, was: Scene, now: Scene) {
   }
 
   // Each probe that's counted is drawn, and no other.
-  is_new_trail = step is :go_home(_) | :grow(_) | :move(_, _, _) | :drop_old_table
+  is_new_trail = step is :go_home(_) | :grow(_) | :rebuild(_, _) | :move(_, _, _) | :drop_old_table
   expect now.trail.size == count_probes([step]) + if is_new_trail { 0 } else { was.trail.size }
 }
 
@@ -99,7 +104,7 @@ fn check_trail(scene: Scene, sought: Str, is_chained: Bool) {
 // The home that's labeled is that of the word in hand, or just put down, or else of the one sought.
 fn check_subject(step: Step, sought: Str, was: Scene, now: Scene) {
   match step {
-    :grow(_) | :drop_old_table => expect now.subject is none
+    :grow(_) | :rebuild(_, _) | :drop_old_table => expect now.subject is none
     :place(_) => expect now.subject == was.hand?.word
     else => expect now.subject == (now.hand?.word else sought)
   }
@@ -125,6 +130,17 @@ test "the playback is true to the table, for varied words and settings" (
 
 test "the playback is true to every table that five words can make in four slots" {
   for whole in small_world(each(Strategy.chaining, :linear, :robin_hood)) {
+    check_playback(whole, whole.turns.size - 1)
+  }
+}
+
+test "the playback is true to a table that's often rebuilt" (seed: Int, length: Length) {
+  whole = Run(churning_plan(seed, length: length), :linear)
+  for index in 0..whole.turns.size { check_playback(whole, index) }
+}
+
+test "the playback is true to every small table with rebuilding on" {
+  for whole in small_world(:linear, clears_markers: true) {
     check_playback(whole, whole.turns.size - 1)
   }
 }

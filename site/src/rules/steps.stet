@@ -27,7 +27,9 @@ pub type Step =
   | stop_shifting(slot: Int)
   | have_room
   | grow(slot_count: Int)
-  // One word's move to the larger table is one step, with its search there inside it.
+  // It has the two counts that caused it.
+  | rebuild(marker_count: Int, empty_count: Int)
+  // One word's move to the new table is one step, with its search there inside it.
   | move(word: Text, from: Int, steps: List<Step>)
   | drop_old_table
   | finish(was_there: Bool)
@@ -50,6 +52,6 @@ pub fn count_probes(steps: [Step]) -> Int {
     :shift_back(_, _) | :stop_shifting(_) => 1
     :move(_, _, journey) => count_probes(journey)
     :go_home(_) | :finish_lap | :place(_) | :swap(_) | :take_out(_) | :leave_marker(_) => 0
-    :have_room | :grow(_) | :drop_old_table | :finish(_) => 0
+    :have_room | :grow(_) | :rebuild(_, _) | :drop_old_table | :finish(_) => 0
   })
 }
