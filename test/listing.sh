@@ -3,9 +3,12 @@
 set -eu
 cd "$(dirname "$0")/../site/src/rules"
 
-python3 -B - <<'END'
+for rebuild in off on; do
+python3 -B - $rebuild <<'END'
 import random
-from hash_table import MARKER, Chaining, LinearProbing, RobinHood
+import sys
+
+exec("".join(line for line in open("hash_table.py") if sys.argv[1] == "on" or "#: optional" not in line))
 
 pool = "AaAa AaBB BBAa BBBB cat pig ram elm ant fox cod bee".split()
 random.seed(1)
@@ -37,3 +40,4 @@ assert slots_after(LinearProbing, "cat ant pig", "cat") == "pig _ _ _ _ _ ! ant"
 assert slots_after(RobinHood, "cat ant fox pig", "") == "fox ant _ _ _ _ cat pig"
 assert slots_after(RobinHood, "cat pig ram ant bee", "pig") == "ant _ bee _ _ _ cat ram"
 END
+done

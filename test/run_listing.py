@@ -2,8 +2,8 @@
 import json
 import sys
 
-sys.path.insert(0, "site/src/rules")
-from hash_table import EMPTY, MARKER, Chaining, LinearProbing, RobinHood
+request = json.load(sys.stdin.buffer)
+exec(request["program"])
 
 KINDS = {"chaining": Chaining, "linear": LinearProbing, "robin_hood": RobinHood}
 
@@ -20,10 +20,11 @@ def outcomes(trial):
     table = KINDS[trial["strategy"]](trial["slot_count"], trial["limit"] / 100)
     for operation in trial["operations"]:
         verb, word = operation.split(" ")
-        was_there = table.find(word)
+        was_there, earlier = table.find(word), table.slots
         {"add": table.add, "find": table.find, "remove": table.remove}[verb](word)
         slots = [show(slot) for slot in table.slots]
-        yield {"was_there": was_there, "word_count": table.count, "slots": slots}
+        was_rebuilt = table.slots is not earlier and len(slots) == len(earlier)
+        yield {"was_there": was_there, "was_rebuilt": was_rebuilt, "word_count": table.count, "slots": slots}
 
 
-print(json.dumps([list(outcomes(trial)) for trial in json.load(sys.stdin.buffer)]))
+print(json.dumps([list(outcomes(trial)) for trial in request["trials"]]))

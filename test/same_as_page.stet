@@ -1,21 +1,26 @@
 // People may copy the Python that the page shows. This runs it beside the page's own code,
-// and compares their answers, sizes and slots after every operation.
+// and compares their answers, rebuilds, sizes and slots after every operation.
 import exec
 import json { Json }
+import ../site/src/rules/listing
 import ../site/src/rules/plan { Operation, Plan, max_operations }
-import ../site/src/rules/plans { small_world, varied_plan }
+import ../site/src/rules/plans { churning_plan, small_world, varied_plan }
 import ../site/src/rules/run { Run }
 import ../site/src/rules/slots { Strategy }
 
 data Trial is Json { strategy: Text, slot_count: Int, limit: Int, operations: List<Text> }
 
+data Request is Json { program: Text, trials: List<Trial> }
+
 // What an operation found, and the table that it left. A slot is its words, or † for a marker.
-data Outcome is Json { was_there: Bool, word_count: Int, slots: List<Text> }
+data Outcome is Json { was_there: Bool, was_rebuilt: Bool, word_count: Int, slots: List<Text> }
 
 fn main() -> u8 {
   for strategy in Strategy.all {
     varied = List.filled_by(200, seed => Run(varied_plan(seed), strategy))
-    for runs in [small_world(strategy), varied, filled_tables(strategy)] {
+    churning = List.filled_by(200, seed => Run(churning_plan(seed), strategy))
+    rebuilding = small_world(strategy, clears_markers: true) + churning
+    for runs in [small_world(strategy), varied, filled_tables(strategy), rebuilding] {
       if first_difference(runs) is some(difference) {
         Console.print(difference)
         return 1
@@ -42,10 +47,11 @@ fn filled_tables(strategy: Strategy) -> List<Run> {
   runs
 }
 
+// These runs all have rebuilding on, or all have it off.
 fn first_difference(runs: [Run]) -> Text? {
   for batch in runs.chunks(200) {
     trials = batch.map(trial_of)
-    answers = ask_python(trials)
+    answers = ask_python(listing.program(batch[0].end.clears_markers), trials)
     for number, whole in batch {
       for index in 0..whole.turns.size {
         (ours, theirs) = (outcome_of(whole, index), answers[number][index])
@@ -60,8 +66,8 @@ fn first_difference(runs: [Run]) -> Text? {
   none
 }
 
-fn ask_python(trials: List<Trial>) -> List<List<Outcome>> {
-  request = json.encode(trials)
+fn ask_python(program: Str, trials: List<Trial>) -> List<List<Outcome>> {
+  request = json.encode(Request { program, trials })
   reply = exec.output(
     "python3 -B test/run_listing.py",
     options: exec.Start { input_permit: exec.any_input() },
@@ -88,6 +94,7 @@ fn outcome_of(whole: Run, index: Int) -> Outcome {
   for slot in words.slots.markers() { slots[slot].push("†") }
   Outcome {
     was_there: whole.turns[index].steps.last() == :finish(true),
+    was_rebuilt: whole.turns[index].rebuilds(),
     word_count: words.word_count,
     slots: slots.map(chain => chain.join(" ")),
   }

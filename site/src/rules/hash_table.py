@@ -27,6 +27,8 @@ class HashTable:
             self.grow()  #: grow
             _, at = self.search(word)  #: drop_old_table
         self.put(word, at)
+        if self.slots.count(MARKER) > self.slots.count(EMPTY):  #: optional add.rebuild
+            self.rebuild()  #: optional add.rebuild
         self.count += 1  #: added
 
     def remove(self, word):
@@ -34,6 +36,8 @@ class HashTable:
         if not found:  #: absent
             return  #: absent
         self.erase(word, at)
+        if self.slots.count(MARKER) > self.slots.count(EMPTY):  #: optional remove.rebuild
+            self.rebuild()  #: optional remove.rebuild
         self.count -= 1  #: removed
 
     def grow(self):
@@ -43,6 +47,13 @@ class HashTable:
             _, at = self.search(word)  #: move
             self.put(word, at)  #: move
 
+    def rebuild(self):  # only linear probing has markers  #: optional
+        words = self.words()  #: optional
+        self.slots = self.new_slots(len(self.slots))  #: optional
+        for word in words:  #: optional rebuilding.drop_old_table
+            _, at = self.search(word)  #: optional rebuilding.move
+            self.put(word, at)  #: optional rebuilding.move
+  #: optional
     def words(self):
         return [w for w in self.slots if w not in (EMPTY, MARKER)]
 

@@ -1,5 +1,6 @@
 // The same tables in Python, as one might write them in an interview. The page only shows this
-// code. In its file, a line ends with "#:" and the names of the steps for which it's lit.
+// code. In its file, a line ends with "#:" and the names of the steps for which it's lit. One
+// that also has "optional" is shown only if the table rebuilds to clear its markers.
 import ./plan { Verb }
 import ./run { Turn }
 import ./scene { scene_after }
@@ -9,9 +10,16 @@ const source: Str = embed "hash_table.py"
 
 data Line { code: Text, cues: List<Text> }
 
-const lines = source.lines().map(line => read_line(line))
+const all_lines = source.lines().map(line => read_line(line))
+const plain_lines = all_lines.filter(line => not line.cues.has("optional"))
 
-pub const program = lines.map(line => line.code).join("\n")
+fn lines_for(clears_markers: Bool) -> [Line] {
+  if clears_markers { all_lines } else { plain_lines }
+}
+
+pub fn program(clears_markers: Bool) -> Text {
+  lines_for(clears_markers).map(line => line.code).join("\n")
+}
 
 // One function, and the first and last of its lines to light, counted from 1.
 pub data Excerpt { code: Text, marked: (Int, Int) }
@@ -22,15 +30,17 @@ fn read_line(line: Str) -> Line {
 }
 
 pub fn excerpt_for(turn: Turn, index: Int) -> Excerpt {
+  lines = lines_for(turn.start.clears_markers)
   cue = cue_of(turn.steps[index], turn.operation.verb)
   is_displaced = scene_after(turn, index).hand?.is_displaced else false
-  if is_displaced and excerpt_at("displaced.{cue}") is some(found) { return found }
-  excerpt_at("{turn.start.slots.strategy().name}.{cue}")
-    else excerpt_at(cue)
+  if is_displaced and excerpt_at(lines, "displaced.{cue}") is some(found) { return found }
+  if turn.rebuilds() and excerpt_at(lines, "rebuilding.{cue}") is some(found) { return found }
+  excerpt_at(lines, "{turn.start.slots.strategy().name}.{cue}")
+    else excerpt_at(lines, cue)
     else panic("the listing has no line for a step")
 }
 
-fn excerpt_at(cue: Str) -> Excerpt? {
+fn excerpt_at(lines: [Line], cue: Str) -> Excerpt? {
   first = try lines.find_where(line => line.cues.has(cue))
   last = try lines.find_last_where(line => line.cues.has(cue))
   blank = try lines[..first].find_last_where(line => line.code.is_empty())
@@ -57,7 +67,8 @@ table cue_of(step: Step, verb: Verb) -> Str {
   :stop_shifting(_) | _       => "stop_shifting"
   :have_room        | _       => "have_room"
   :grow(_)          | _       => "grow"
-  :rebuild(_, _)    | _       => "rebuild"
+  :rebuild(_, _)    | :add    => "add.rebuild"
+  :rebuild(_, _)    | _       => "remove.rebuild"
   :move(_, _, _)    | _       => "move"
   :drop_old_table   | _       => "drop_old_table"
   :finish(true)     | :add    => "duplicate"

@@ -1,17 +1,20 @@
 import ./hash_table { LimitPercent }
 import ./plan { Plan, read_operations }
-import ./plans { Length, Pick, crowded_plan, varied_plan }
+import ./plans { Length, Pick, churning_plan, crowded_plan, varied_plan }
 import ./run { Run }
 import ./slots { Strategy }
 
-test "a robbery lights the lines of the search, and then those that carry the loser on" {
-  turn = Run(Plan { operations: read_operations("add cat ant fox pig") }, :robin_hood).turns[3]
-  lit = List.filled_by(turn.steps.size, index => {
+// For each step, the function that's shown and its first line that's lit.
+fn lit(turn: Turn) -> List<Text> {
+  List.filled_by(turn.steps.size, index => {
     found = excerpt_for(turn, index)
     "{found.code.words().list()[1]} {found.code.lines()[found.marked.0 - 1].trim()}"
   })
+}
 
-  expect lit == [
+test "a robbery lights the lines of the search, and then those that carry the loser on" {
+  turn = Run(Plan { operations: read_operations("add cat ant fox pig") }, :robin_hood).turns[3]
+  expect lit(turn) == [
     "home(self, h = 0",
     "search(self, i = (i + 1) % len(self.slots)",
     "search(self, if self.distance(self.slots[i], i) < far:",
@@ -22,6 +25,24 @@ test "a robbery lights the lines of the search, and then those that carry the lo
     "put(self, self.slots[i] = word",
     "add(self, self.count += 1",
   ]
+}
+
+test "a rebuild lights the test in the operation that caused it, and then its own lines" {
+  (text, verb, last) = each(
+    ("add a b c d; remove a b c; add e f", "add", "self.count += 1"),
+    ("add a b c d e f g; remove a b", "remove", "self.count -= 1"),
+  )
+  turn = Run(
+    Plan { operations: read_operations(text), limit: 100, clears_markers: true },
+    :linear,
+  ).turns[8]
+  moves = List.filled(if verb == "add" { 3 } else { 5 }, "rebuild(self): _, at = self.search(word)")
+  expect lit(turn)
+    .join("\n")
+    .ends_with(
+      "{verb}(self, if self.slots.count(MARKER) > self.slots.count(EMPTY):\n{moves.join("\n")}\n"
+        + "rebuild(self): for word in words:\n{verb}(self, {last}"
+    )
 }
 
 test "every step has lines in one function" (
@@ -40,6 +61,14 @@ test "every step of a varied plan has lines in one function" (
   check_excerpts(Run(varied_plan(seed, length: length), strategy))
 }
 
+test "every step has lines in one function with rebuilding on" (
+  seed: Int,
+  length: Length,
+  strategy: Strategy,
+) {
+  check_excerpts(Run(churning_plan(seed, length: length), strategy))
+}
+
 fn check_excerpts(whole: Run) {
   for turn in whole.turns {
     for index in 0..turn.steps.size {
@@ -50,11 +79,14 @@ fn check_excerpts(whole: Run) {
   }
 }
 
-// The scripts in test/ run the file, so what the page shows mustn't differ from it.
-test "the program that's shown is its file, less the cues" {
-  shown = program.lines()
-  expect shown.size == source.lines().size and not program.contains("#:")
-  for index, line in source.lines() {
-    expect line == shown[index] or line.starts_with("{shown[index]}  #: ")
+// test/listing.sh runs the file, so what the page shows mustn't differ from it.
+test "the program that's shown is its file, less the cues, and rebuilds just if the page does" {
+  clears_markers = each(false, true)
+  shown = program(clears_markers)
+  kept = source.lines().filter(line => clears_markers or not line.contains("#: optional"))
+  expect shown.lines().size == kept.size and not shown.contains("#:")
+  expect shown.contains("rebuild") == clears_markers
+  for index, line in shown.lines() {
+    expect kept[index] == line or kept[index].starts_with("{line}  #: ")
   }
 }

@@ -30,7 +30,7 @@ pub view CodePanel() {
         aria-label="The whole program"
         on.close={@shows_program = false}
       >
-        <code_view.Code text={program} title="hash_table.py"/>
+        <code_view.Code text={program(session.open_plan.clears_markers)} title="hash_table.py"/>
         <footer><button on.click={@shows_program = false}>"Close"</button></footer>
       </dialog.Dialog>
     }
