@@ -15,11 +15,17 @@ fn read_place() -> Bookmark? {
   strategy = try Strategy.from_name(try router.query("table"))
   slot_count = try FirstSlotCount.of(try number("slots"))
   limit = try LimitPercent.of(try number("limit"))
+  clears_markers = match router.query("rebuild") else "off" {
+    "on" => true
+    "off" => false
+    else => return none
+  }
+
   operations = read_operations(router.query("do") else "") catch _ { return none }
   position = try number("at")
   if not 1 <= position <= max(operations.size, 1) { return none }
   Bookmark {
-    saved_plan: Plan { operations, slot_count, limit },
+    saved_plan: Plan { operations, slot_count, limit, clears_markers },
     strategy,
     turn_index: position - 1,
   }
@@ -36,7 +42,9 @@ pub fn step_to(place: Bookmark) { router.step(link_to(place)) }
 fn link_to(place: Bookmark) -> Href {
   (slots, limit) = (place.saved_plan.slot_count, place.saved_plan.limit)
   text = write_operations(place.saved_plan.operations, separator: ";")
-  "?table={place.strategy.name}&slots={slots}&limit={limit}&do={text}&at={place.turn_index + 1}"
+  rebuild = if place.saved_plan.clears_markers { "on" } else { "off" }
+  at = place.turn_index + 1
+  "?table={place.strategy.name}&slots={slots}&limit={limit}&rebuild={rebuild}&do={text}&at={at}"
 }
 
 task report_broken_link {

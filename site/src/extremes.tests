@@ -49,6 +49,27 @@ test "a tall table keeps the search in view at every step, however an operation 
   }
 }
 
+test "a tall table keeps each move of a rebuild in view, and then the removed word's home" {
+  set_time_limit(3m)
+
+  // These letters have the homes 27 to 63 of 64 slots. The 28th marker outnumbers the empty slots.
+  words = List.filled_by(37, index => "{Char.of(0x4e1b + index) else panic("that isn't a letter")}")
+  sequence = "add,{words.join(",")};remove,{words[9..].join(",")}"
+  tab = open_tab("/?table=linear&slots=16&limit=100&rebuild=on&do={sequence}&at=65")
+  tab.resize(360, 740)
+  tab.type("Step", "3")
+  for _ in 0..9 {
+    tab.click("Next step")
+    expect tab.has_text(css(".narration"), "Move") and shows_home(tab)
+  }
+
+  tab.click("Next step")
+  tab.click("Next step")
+  expect tab.is_visible("That took 10 probes, counting the rebuild.") and shows_home(tab)
+  expect not tab.overflows_horizontally(css("html"))
+    and not tab.overflows_horizontally(css("#board"))
+}
+
 test "clicking and typing at random breaks nothing" {
   set_time_limit(3m)
   tab = open_tab("/")

@@ -5,7 +5,18 @@ import ./reading { enter }
 
 with test_tabs
 
-type Change = add | delete | rewrite | clear | lesson | undo | limit | slots | strategy | jump
+type Change =
+  | add
+  | delete
+  | rewrite
+  | clear
+  | lesson
+  | undo
+  | limit
+  | slots
+  | rebuild
+  | strategy
+  | jump
 
 fn make(tab: BrowserTab, change: Change) {
   match change {
@@ -21,6 +32,7 @@ fn make(tab: BrowserTab, change: Change) {
     :undo => tab.click("Undo")
     :limit => tab.press_in("Fullness limit", "left")
     :slots => tab.click("4 slots")
+    :rebuild => tab.click("Rebuild to clear markers")
     :strategy => tab.click("Chaining")
     :jump => tab.click("Go to 1, add cat")
   }
@@ -36,6 +48,7 @@ fn place_shown(tab: BrowserTab) -> List<Text> {
     ".current",
   ]
   parts.map(part => tab.texts(css(part)).join(" "))
+    + ["{tab.is_checked("Rebuild to clear markers")}"]
 }
 
 fn open_own_words() -> BrowserTab {
@@ -79,6 +92,7 @@ test "Back and Forward pass through each sequence that was replaced, even after 
   for change in [Change.lesson, :rewrite, :clear] {
     make(tab, change)
     enter(tab, "Add", "owl")
+    make(tab, :rebuild)
     passed.push(place_shown(tab))
   }
 

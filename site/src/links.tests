@@ -19,6 +19,16 @@ test "a copied link opens the same operation, in the same table" {
   expect contents(friend) == "4 slots: ant in 0, cat in 2, pig in 3"
 }
 
+test "a copied link has rebuilding on if the page does" {
+  tab = open_empty()
+  is_on = each(false, true)
+  if is_on { tab.click("Rebuild to clear markers") }
+  tab.click("Copy link")
+  friend = open_tab("/?{(tab.copied() else "").cut('?').1 else ""}", browser: "friend")
+  expect headline(friend) == "An empty table"
+  expect friend.is_checked("Rebuild to clear markers") == is_on
+}
+
 test "a reload keeps the sequence, even an empty one" {
   tab = open_empty()
   wait(1s)
@@ -45,6 +55,9 @@ test "a broken link says so, and opens the first lesson" {
       "/?table=linear&slots=8&limit=75&do=add%20ca",
       "/?table=linear&slots=0&limit=75&do=add%20cat&at=1",
       "/?table=linear&slots=8&limit=75&do=add%20cat&at=2",
+      "/?table=linear&slots=8&limit=75&rebuild=maybe&do=add%20cat&at=1",
+      "/?table=linear&slots=8&limit=75&rebuild=&do=add%20cat&at=1",
+      "/?table=linear&slots=8&limit=75&rebuild&do=add%20cat&at=1",
     )
   )
   expect tab.is_visible("That link couldn’t be read, so this is the first lesson.")

@@ -138,6 +138,11 @@ pub fn choose_limit(limit: LimitPercent) {
   rerun(Plan { ..@open_plan, limit }, @strategy)
 }
 
+pub fn choose_clearing(clears_markers: Bool) {
+  remember()
+  rerun(Plan { ..@open_plan, clears_markers }, @strategy)
+}
+
 // In another table the same operation takes other steps, so it starts again unless it was over.
 fn rerun(changed: Plan, chosen: Strategy) {
   was_over = @is_turn_over

@@ -1,4 +1,4 @@
-// The table's size and limit. A change runs the whole sequence again.
+// The table's size and limit, and whether it rebuilds. A change runs the whole sequence again.
 import ../rules/hash_table { FirstSlotCount }
 import ../session
 
@@ -37,5 +37,17 @@ pub view Settings() {
         }
       </div>
     </div>
+    <label>
+      <input
+        type="checkbox"
+        aria-describedby="rebuild-hint"
+        checked={session.open_plan.clears_markers}
+        on.change={session.choose_clearing(checked)}
+      />
+      <b>"Rebuild to clear markers"</b>
+    </label>
+    <small id="rebuild-hint" class="muted">
+      "It rebuilds once they outnumber the empty slots. Only linear probing has markers."
+    </small>
   </section>
 }

@@ -22,10 +22,12 @@ pub view Stage(shown: Scene, is_chained: Bool) {
     }
   }
 
-  // When a removal or a miss is over, only the trail says where it took place.
+  // When a removal or a miss is over, only the trail says where it took place. A rebuild leaves
+  // just the word's home.
   live action_y = @drawing.focus?.y
     else @drawing.tokens.first_where(token => token.distance is none)?.at.y
     else @drawing.trail.last()?.y
+    else @drawing.cells.first_where(cell => @home == cell.slot)?.at.y
     else 0
 
   task follow_action {

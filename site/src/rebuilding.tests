@@ -1,0 +1,98 @@
+// The setting "Rebuild to clear markers". The hash of "a" is 97, of "b" 98, and so on.
+import test_tabs { BrowserTab, css, open_tab, wait }
+import ./app
+import ./reading { contents, finish, headline, slot_counts }
+
+with test_tabs
+
+const setting = "Rebuild to clear markers"
+
+// It opens at "add f", by a link from before there was such a setting.
+fn open_clogged() -> BrowserTab {
+  sequence = "add,a,b,c,d;remove,a,b,c;add,e,f,g,h;remove,e,f,g;find,x"
+  open_tab("/?table=linear&slots=8&limit=75&do={sequence}&at=9")
+}
+
+// A frame has the headline, the words in the old table and in the other, and the markers drawn.
+fn frame(tab: BrowserTab) -> Text {
+  words = [css(".old .word"), css(".token:not(.old) .word")].map(kind => tab.texts(kind).join(" "))
+  "{headline(tab)}|{words.join("|")}|{tab.count(css(".marker"))}"
+}
+
+test "the setting runs the sequence again, and follows Undo, Redo and a reload" {
+  tab = open_clogged()
+  finish(tab)
+  expect not tab.is_checked(setting) and tab.is_visible("That took 8 probes.")
+  expect tab.has_text(css("#rebuild-hint"), "Only linear probing has markers.")
+  tab.click(setting)
+  expect tab.is_visible("That took 2 probes.")
+  tab.click("Undo")
+  expect not tab.is_checked(setting) and tab.is_visible("That took 8 probes.")
+  tab.click("Redo")
+  tab.reload()
+  finish(tab)
+  expect tab.is_checked(setting) and tab.is_visible("That took 2 probes.")
+}
+
+test "a rebuild plays, steps back and scrubs, one word at a time" {
+  tab = open_clogged()
+  tab.click(setting)
+  frames = [
+    "Place “f”||d e f|3",
+    "Time to rebuild|d e f||3",
+    "Move “d”|e f|d|3",
+    "Move “e”|f|d e|3",
+    "Move “f”||d e f|3",
+    "Every word has moved||d e f|0",
+    "Added “f”||d e f|0",
+  ]
+  for index, expected in frames {
+    tab.type("Step", "{index + 3}")
+    expect frame(tab) == expected
+  }
+
+  for expected in reverse frames[..frames.size - 1] {
+    tab.click("Previous step")
+    expect frame(tab) == expected
+  }
+
+  tab.click("Play")
+  for expected in frames[1..] {
+    wait(1510ms)
+    expect frame(tab) == expected
+  }
+}
+
+test "the meter, the captions and the figures follow a rebuild" {
+  tab = open_clogged()
+  tab.click(setting)
+  tab.type("Step", "3")
+  expect slot_counts(tab) == "3 words, 3 markers, 2 empty"
+  tab.click("Next step")
+  expect tab.has_text(css(".narration"), "3 markers and 2 empty slots")
+  expect tab.texts(css(".caption")) == ["Old table, 8 slots", "Fresh table, 8 slots"]
+  expect tab.count(css(".cell.old")) == 8 and tab.count(css(".cell")) == 16
+  expect slot_counts(tab) == "3 words, 0 markers, 5 empty"
+  tab.click("Finish one operation")
+  expect contents(tab) == "8 slots: d in 4, e in 5, f in 6"
+  expect tab.texts(css(".comparison tbody tr:nth-child(2) > *"))[2..]
+    == ["0.00", "0", "0", "4", "12", "1.75"]
+}
+
+test "the setting can be turned off in the middle of a rebuild" {
+  tab = open_clogged()
+  tab.click(setting)
+  tab.type("Step", "7")
+  tab.click(setting)
+  expect tab.is_visible("Step 1 of 5")
+  tab.click("Undo")
+  expect headline(tab) == "Move “f”" and tab.has_text(css(".excerpt"), "def rebuild")
+}
+
+test "the whole program follows the setting" {
+  tab = open_clogged()
+  is_on = each(false, true)
+  if is_on { tab.click(setting) }
+  tab.click("Whole program")
+  expect tab.has_text(css("dialog"), "def rebuild") == is_on
+}
