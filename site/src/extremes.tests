@@ -73,6 +73,6 @@ test "a tall table keeps each move of a rebuild in view, and then the removed wo
 test "clicking and typing at random breaks nothing" {
   set_time_limit(3m)
   tab = open_tab("/")
-  tab.click(each("Collisions", "Rich and poor", "Growing"))
+  tab.click(each("Collisions", "Rich and poor", "Growing", "Rebuilding"))
   tab.run_random_steps(80)
 }

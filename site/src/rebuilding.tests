@@ -96,3 +96,12 @@ test "the whole program follows the setting" {
   tab.click("Whole program")
   expect tab.has_text(css("dialog"), "def rebuild") == is_on
 }
+
+test "the lesson on rebuilding turns the setting on, and another turns it off" {
+  tab = open_tab("/")
+  tab.click("Rebuilding")
+  tab.click("Finish one operation")
+  expect tab.is_checked(setting) and contents(tab) == "8 slots: jay in 2"
+  tab.click("Markers")
+  expect not tab.is_checked(setting)
+}

@@ -22,7 +22,7 @@ pub const all: List<Lesson> = [
     answer: "A search stops at the first empty slot, so it would miss any word that had been pushed "
       + "past that one. A marker, or tombstone, says “keep going”. A new word can reuse it, but "
       + "only once the search has shown that the word isn’t stored further along. Here only "
-      + "words count toward the limit. Many real tables count markers too, and rebuild to clear them.",
+      + "words count toward the limit, so markers can pile up. The lesson “Rebuilding” clears them.",
     start: at(3, :linear, "add bee oat mint; remove oat; find mint; add mint jay"),
   },
   Lesson {
@@ -57,9 +57,31 @@ pub const all: List<Lesson> = [
       + "grows. That attack is hash flooding, and the usual defense is a hash with a secret key.",
     start: at(2, :chaining, "add AaAaAa AaAaBB AaBBAa BBAaAa; find BBBBBB", slot_count: 4),
   },
+  Lesson {
+    title: "Rebuilding",
+    question: "What happens when markers pile up, and what can be done?",
+    answer: "A search can’t stop at a marker, so markers slow a miss however few words there "
+      + "are. Once they outnumber the empty slots, this table moves its words to a fresh one of the "
+      + "same size. That costs a move for every word, so one operation takes O(n). It saves later "
+      + "searches from passing markers, and can bring a word nearer home. Here, finding “jay” drops "
+      + "from 4 probes to 1, and missing “lamb” from 6 to 2. Many real tables count markers toward "
+      + "the fullness limit instead.",
+    start: at(
+      10,
+      :linear,
+      "add bee oat mint jay cat; remove bee oat mint; find jay lamb; remove cat; find jay lamb",
+      clears_markers: true,
+    ),
+  },
 ]
 
-fn at(turn_index: Int, strategy: Strategy, text: Str, slot_count: FirstSlotCount = 8) -> Bookmark {
+fn at(
+  turn_index: Int,
+  strategy: Strategy,
+  text: Str,
+  slot_count: FirstSlotCount = 8,
+  clears_markers: Bool = false,
+) -> Bookmark {
   operations = read_operations(text) catch _ { panic("a lesson can't be read") }
-  Bookmark { saved_plan: Plan { operations, slot_count }, strategy, turn_index }
+  Bookmark { saved_plan: Plan { operations, slot_count, clears_markers }, strategy, turn_index }
 }

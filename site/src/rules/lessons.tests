@@ -28,3 +28,14 @@ test "growing parts ordinary words, but not those with equal hashes" {
   expect grown.slot_count() == 16 and farthest(grown.entries()) == 0
   expect flooded.slot_count() == 8 and farthest(flooded.entries()) == 3
 }
+
+test "the last lesson opens at a rebuild, which brings a word home and shortens a miss" {
+  expect all.map(lesson => Int(lesson.start.saved_plan.clears_markers)) == [0, 0, 0, 0, 0, 0, 1]
+  expect all[1].answer.contains("“{all[6].title}”")
+  (whole, opening) = (run_of("Rebuilding"), all[6].start.turn_index)
+  expect whole.turns[opening].rebuilds()
+  expect farthest(whole.table_after(opening).slots.entries()) == 3
+  expect farthest(whole.table_after(opening + 1).slots.entries()) == 0
+  expect whole.turns[8..].map(turn => "{turn.operation.label()} {count_probes(turn.steps)}")
+    == ["find jay 4", "find lamb 6", "remove cat 2", "find jay 1", "find lamb 2"]
+}
