@@ -28,6 +28,7 @@ h1, h2, p { margin: 0; }
 
 .masthead { display: flex; flex-wrap: wrap; align-items: center; gap: 0.5rem 1rem; }
 .masthead h1 { min-width: 19rem; font-size: 1.5rem; letter-spacing: -0.02em; }
+.masthead nav { flex: 1; }
 .share { margin-inline-start: auto; }
 
 .workbench {
@@ -39,7 +40,9 @@ h1, h2, p { margin: 0; }
 }
 
 .showpiece { grid-area: board; }
-.sidebar { grid-area: sidebar; position: sticky; top: 1rem; display: grid; gap: 1rem; }
+
+/* In a short window it scrolls on until the settings at its foot are in view. */
+.sidebar { grid-area: sidebar; position: sticky; top: min(1rem, 100dvh - 49rem); display: grid; gap: 1rem; }
 
 .details {
   grid-area: details;
@@ -67,7 +70,7 @@ h1, h2, p { margin: 0; }
 @media (max-width: 1060px) {
   .page { padding-inline: 0.75rem; }
   .masthead h1 { min-width: 0; }
-  .masthead nav { order: 1; width: 100%; }
+  .masthead nav { flex: none; order: 1; width: 100%; }
   .workbench { grid-template: "board" "sidebar" "details" / minmax(0, 1fr); }
   .sidebar { position: static; grid-template-columns: repeat(auto-fit, minmax(min(21rem, 100%), 1fr)); }
   .sidebar > [aria-label="Sequence"] { grid-row: span 2; }

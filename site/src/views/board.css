@@ -26,4 +26,5 @@ header :global([role="tab"][aria-selected="true"]) { color: white; }
 @media (max-width: 700px) {
   .commentary { grid-template-columns: 1fr; padding-inline: 0.75rem; }
   header { display: grid; justify-content: stretch; padding: 0 0.75rem 0.75rem; }
+  header :global([role="tab"]) { height: 3.1rem; }
 }

@@ -15,4 +15,4 @@
 
 .bar b { position: absolute; inset: auto 0 100%; }
 
-.miniature { width: 11rem; min-height: 3.9rem; font-size: 0.7rem; line-height: 1.2; }
+.miniature { width: 8.5rem; min-height: 3.9rem; font-size: 0.7rem; line-height: 1.2; }

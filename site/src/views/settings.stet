@@ -37,14 +37,14 @@ pub view Settings() {
         }
       </div>
     </div>
-    <label>
+    <label class="setting">
+      "Rebuild to clear markers"
       <input
         type="checkbox"
         aria-describedby="rebuild-hint"
         checked={session.open_plan.clears_markers}
         on.change={session.choose_clearing(checked)}
       />
-      <b>"Rebuild to clear markers"</b>
     </label>
     <small id="rebuild-hint" class="muted">
       "It rebuilds once they outnumber the empty slots. Only linear probing has markers."
