@@ -1,6 +1,6 @@
 // Separate chaining: each slot holds a list of all the words whose home it is.
 import ./hashing { SlotCount, home_of }
-import ./steps { Entry, Search, Spot, Step, probes_in }
+import ./steps { Entry, Search, Spot, Step, probes_in, rebuilds_in }
 
 pub type Chaining { pub readonly chains: List<List<Text>> }
   claim @chains.size >= 1
@@ -45,6 +45,7 @@ pub spec fn Chaining.has_placed(self, word: Str, earlier: Chaining) -> Bool {
 }
 
 pub fn Chaining.search(self, word: Str, edit steps: List<Step>) -> Search {
+  claim rebuilds_in(steps) == rebuilds_in(old steps)
   claim match result {
     :found(link) => @is_at(word, link) and @copies(word) > 0
     :opening(_) => @copies(word) == 0

@@ -2,7 +2,7 @@
 // run.stet are about a whole sequence.
 import ./hashing { SlotCount }
 import ./slots { Slots, Strategy }
-import ./steps { Entry, Step, probes_in }
+import ./steps { Entry, Step, probes_in, rebuilds_in }
 
 // These two ranges leave room for at least one word, so one doubling is always enough.
 pub type LimitPercent = Int where 25 <= it <= 100
@@ -19,6 +19,8 @@ pub type HashTable {
   claim @word_count == @slots.word_count()
   // The table is never fuller than its limit.
   claim max(@word_count, 1) * 100 <= @limit * @slots.slot_count()
+  // With rebuilding on, markers never outnumber empty slots.
+  claim if @clears_markers { not @slots.is_clogged() }
 
 pub fn HashTable.new(
   strategy: Strategy,
@@ -28,6 +30,7 @@ pub fn HashTable.new(
 ) -> HashTable {
   claim result.slots.strategy() == strategy
   claim result.slots.slot_count() == slot_count and result.limit == limit
+  claim result.clears_markers == clears_markers
   claim every word: Text { result.slots.copies(word) == 0 }
 
   HashTable { slots: Slots(strategy, slot_count), word_count: 0, limit, clears_markers }
@@ -58,7 +61,13 @@ pub fn HashTable.add(edit self, word: Str, edit steps: List<Step>) -> Bool {
   // The table grows when a new word would take it past its limit, and only then.
   spec would_pass = old ((@word_count + 1) * 100 > @limit * @slots.slot_count())
   claim @slots.slot_count() == old @slots.slot_count() * if result and would_pass { 2 } else { 1 }
-  claim if result and not would_pass { @slots.has_placed(word, old @slots) }
+
+  spec would_clog = result and not would_pass and (old @slots).clogs_by_adding(word)
+  spec rebuilds = (old @clears_markers) and would_clog
+  claim @clears_markers == old @clears_markers
+  claim rebuilds_in(steps) == rebuilds_in(old steps) + Int(rebuilds)
+  claim if rebuilds { @slots.marker_count() == 0 }
+  claim if result and not would_pass and not rebuilds { @slots.has_placed(word, old @slots) }
   claim if not result { identical(self, old self) }
   claim terminates
 
@@ -88,6 +97,11 @@ pub fn HashTable.remove(edit self, word: Str, edit steps: List<Step>) -> Bool {
     @slots.copies(other) == if other == word { 0 } else { (old @slots).copies(other) }
   }
 
+  spec rebuilds = (old @clears_markers) and result and old @slots.clogs_by_removing()
+  spec markers_left = old @slots.marker_count() + Int(result and (old @slots) is :linear(_))
+  claim @clears_markers == old @clears_markers
+  claim rebuilds_in(steps) == rebuilds_in(old steps) + Int(rebuilds)
+  claim @slots.marker_count() == if rebuilds { 0 } else { markers_left }
   claim terminates
 
   :found(at) = @slots.search(word, edit steps) else return false
@@ -113,6 +127,13 @@ pub fn capacity(slot_count: SlotCount, limit: LimitPercent) -> Int { slot_count 
 fn rebuild_if_clogged(edit slots: Slots, edit steps: List<Step>) {
   proved require slots.word_count() <= slots.slot_count()
   proved require every word: Text { slots.copies(word) <= 1 }
+  claim if old slots.is_clogged() { slots.marker_count() == 0 } else { identical(slots, old slots) }
+  claim rebuilds_in(steps) == rebuilds_in(old steps) + Int(old slots.is_clogged())
+
+  // A rebuild never changes the table's size, or which words are stored.
+  claim slots.strategy() == old slots.strategy() and slots.slot_count() == old slots.slot_count()
+  claim slots.word_count() == old slots.word_count()
+  claim every word: Text { slots.copies(word) == (old slots).copies(word) }
 
   :linear(probed) = slots else return
   marker_count = probed.slots.count(slot => slot is :marker)
@@ -127,7 +148,8 @@ fn moved_to(slot_count: SlotCount, source: Slots, edit steps: List<Step>) -> Slo
   proved require source.word_count() <= slot_count
   proved require every word: Text { source.copies(word) <= 1 }
   claim result.strategy() == source.strategy() and result.slot_count() == slot_count
-  claim result.word_count() == source.word_count()
+  claim result.word_count() == source.word_count() and result.marker_count() == 0
+  claim rebuilds_in(steps) == rebuilds_in(old steps)
   claim every word: Text { result.copies(word) == source.copies(word) }
 
   var fresh = Slots(source.strategy(), slot_count)
@@ -135,6 +157,7 @@ fn moved_to(slot_count: SlotCount, source: Slots, edit steps: List<Step>) -> Slo
   for moved, entry in entries {
     invariant fresh.strategy() == source.strategy()
     invariant fresh.slot_count() == slot_count and fresh.word_count() == moved
+    invariant fresh.marker_count() == 0
     invariant every word: Text {
       fresh.copies(word) == entries[..moved].count(earlier => earlier.word == word)
     }
@@ -150,7 +173,8 @@ fn moved_to(slot_count: SlotCount, source: Slots, edit steps: List<Step>) -> Slo
 
 fn put_new(edit slots: Slots, word: Str, edit steps: List<Step>) {
   proved require slots.copies(word) == 0 and slots.word_count() < slots.slot_count()
-  claim slots.has_placed(word, old slots)
+  claim slots.has_placed(word, old slots) and slots.marker_count() <= old slots.marker_count()
+  claim rebuilds_in(steps) == rebuilds_in(old steps)
   claim slots.strategy() == old slots.strategy() and slots.slot_count() == old slots.slot_count()
   claim slots.word_count() == old slots.word_count() + 1
   claim every other: Text {

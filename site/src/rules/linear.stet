@@ -1,7 +1,7 @@
 // Linear probing: a word whose home is taken goes in the next free slot. Removing a word leaves a
 // marker, so that searches still get through to the words beyond it.
 import ./hashing { SlotCount, gap, home_of, is_past_home, slot_after }
-import ./steps { Entry, Search, Spot, Step, probes_in }
+import ./steps { Entry, Search, Spot, Step, probes_in, rebuilds_in }
 
 pub type Slot = empty | marker | holding(word: Text)
 
@@ -34,6 +34,10 @@ pub spec fn Linear.copies(self, word: Str) -> Int { @slots.count(slot => slot.ho
 
 pub spec fn Linear.word_count(self) -> Int { @slots.count(slot => slot is :holding(_)) }
 
+pub spec fn Linear.marker_count(self) -> Int { @slots.count(slot => slot is :marker) }
+
+pub spec fn Linear.empty_count(self) -> Int { @slots.count(slot => slot is :empty) }
+
 pub spec fn Linear.is_at(self, word: Str, at: Int) -> Bool {
   0 <= at < @slots.size and @slots[at].holds(word)
 }
@@ -54,6 +58,10 @@ pub spec fn Linear.is_opening(self, word: Str, at: Int) -> Bool {
   }
 }
 
+pub spec fn Linear.reuses_marker(self, word: Str) -> Bool {
+  any at in 0..@slots.size { @is_opening(word, at) and @slots[at] is :marker }
+}
+
 // The word has taken its opening, and no other slot has changed.
 pub spec fn Linear.has_placed(self, word: Str, earlier: Linear) -> Bool {
   any at in 0..earlier.slots.size {
@@ -64,6 +72,7 @@ pub spec fn Linear.has_placed(self, word: Str, earlier: Linear) -> Bool {
 // The first marker is the best opening, but the search has to go on past it, or a word that's
 // stored further along would be added twice.
 pub fn Linear.search(self, word: Str, edit steps: List<Step>) -> Search {
+  claim rebuilds_in(steps) == rebuilds_in(old steps)
   claim match result {
     :found(at) => @is_at(word, at) and @copies(word) > 0
     :opening(at) => @is_opening(word, at) and @copies(word) == 0
@@ -125,6 +134,8 @@ pub fn Linear.miss_probes(self, home: Size) -> Int {
 pub fn Linear.put(edit self, word: Str, slot: Int, edit steps: List<Step>) {
   proved require @is_opening(word, slot)
   claim @has_placed(word, old self)
+  claim @marker_count() == old @marker_count() - Int((old self).reuses_marker(word))
+  claim @empty_count() == old @empty_count() - Int(not (old self).reuses_marker(word))
   claim @slots.size == old @slots.size and @word_count() == old @word_count() + 1
   claim every other: Text {
     @copies(other) == (old self).copies(other) + Int(other == word)

@@ -2,7 +2,7 @@
 // of one that's nearer to its own ("rich"). Removing a word shifts the next ones back, so there are
 // no markers.
 import ./hashing { SlotCount, gap, home_of, is_past_home, slot_after }
-import ./steps { Entry, Search, Spot, Step, probes_in }
+import ./steps { Entry, Search, Spot, Step, probes_in, rebuilds_in }
 
 pub type RobinHood { pub readonly slots: List<Text?> }
   claim @slots.size >= 1
@@ -83,6 +83,7 @@ pub spec fn yields_only_to_poorer(earlier: [Text?], later: [Text?]) -> Bool {
 
 // A search can stop at a richer word, since the one that it's after would have taken that slot.
 pub fn RobinHood.search(self, word: Str, edit steps: List<Step>) -> Search {
+  claim rebuilds_in(steps) == rebuilds_in(old steps)
   claim match result {
     :found(at) => @is_at(word, at) and @copies(word) > 0
     :opening(at) => @is_opening(word, at) and @copies(word) == 0
@@ -145,6 +146,7 @@ pub fn RobinHood.miss_probes(self, home: Size) -> Int {
 // Carries the word forward from its opening, swapping it for any richer one, until a slot is empty.
 pub fn RobinHood.put(edit self, word: Str, opening: Int, edit steps: List<Step>) {
   proved require @is_opening(word, opening) and @word_count() < @slots.size
+  claim rebuilds_in(steps) == rebuilds_in(old steps)
   claim yields_only_to_poorer(old @slots, @slots)
   claim @slots.size == old @slots.size and @word_count() == old @word_count() + 1
   claim every other: Text {
@@ -157,6 +159,7 @@ pub fn RobinHood.put(edit self, word: Str, opening: Int, edit steps: List<Step>)
   while @slots[slot] is some(resident) {
     invariant @slots.size == size and 0 <= slot < size and @slots[empty] is none
     invariant is_orderly(@slots, no_hole) and is_reachable(@slots, carried, slot, no_hole)
+    invariant rebuilds_in(steps) == rebuilds_in(old steps)
 
     // Each swap gives its slot to a strictly poorer word.
     invariant yields_only_to_poorer(old @slots, @slots)

@@ -2,12 +2,16 @@
 import ./hash_table { HashTable }
 import ./plan { Operation, Plan }
 import ./slots { Strategy }
-import ./steps { Entry, Step, probes_in }
+import ./steps { Entry, Step, probes_in, rebuilds_in }
 
 // One operation, with the table that it began with and the steps that it took.
 pub data Turn { operation: Operation, start: HashTable, steps: List<Step> }
 
-pub fn Turn.rebuilds(self) -> Bool { @steps.any(step => step is :rebuild(_, _)) }
+pub fn Turn.rebuilds(self) -> Bool {
+  claim result == (rebuilds_in(@steps) > 0)
+
+  @steps.any(step => step is :rebuild(_, _))
+}
 
 // Other files can't make or change one, so the claims of `Run.new` hold for any that the page has.
 pub type Run { pub readonly turns: List<Turn>, pub readonly end: HashTable }
@@ -33,6 +37,18 @@ spec fn slots_needed_after(turn: Turn, limit: Int) -> Int {
   if is_insertion(turn) and would_pass { 2 * size } else { size }
 }
 
+// Without a rebuild, the operation would leave more markers than empty slots. Growing leaves none.
+spec fn would_clog(turn: Turn, limit: Int) -> Bool {
+  (slots, word) = (turn.start.slots, turn.operation.word)
+  match turn.operation.verb {
+    :add => is_insertion(turn)
+      and slots_needed_after(turn, limit) == slots.slot_count()
+      and slots.clogs_by_adding(word)
+    :remove => slots.copies(word) > 0 and slots.clogs_by_removing()
+    :find => false
+  }
+}
+
 pub fn Run.new(plan: Plan, strategy: Strategy) -> Run {
   // It runs the operations that were asked for, in order, on the table that was asked for.
   claim result.turns.size == plan.operations.size
@@ -41,6 +57,7 @@ pub fn Run.new(plan: Plan, strategy: Strategy) -> Run {
   claim every done in 0..=plan.operations.size {
     result.table_after(done).slots.strategy() == strategy
       and result.table_after(done).limit == plan.limit
+      and result.table_after(done).clears_markers == plan.clears_markers
   }
 
   // After every operation, each word that was added and not removed is there once, and no other is.
@@ -58,11 +75,31 @@ pub fn Run.new(plan: Plan, strategy: Strategy) -> Run {
     result.table_after(index + 1).slots.slot_count() == slots_needed_after(turn, plan.limit)
   }
 
-  // A new word that fits joins the end of its chain, or reuses the first marker that it passed, or
-  // displaces only richer words. `put_new` claims the same of each move to a larger table.
+  // With rebuilding on, markers never outnumber empty slots after an operation.
+  claim every done in 0..=plan.operations.size {
+    if plan.clears_markers { not result.table_after(done).slots.is_clogged() }
+  }
+
+  // The table is rebuilt, once, just when they otherwise would, and never with rebuilding off.
+  claim every turn in result.turns {
+    rebuilds_in(turn.steps) == Int(plan.clears_markers and would_clog(turn, plan.limit))
+  }
+
+  // A rebuild keeps the size, and leaves no marker.
   claim every index, turn in result.turns {
     later = result.table_after(index + 1).slots
-    if is_insertion(turn) and later.slot_count() == turn.start.slots.slot_count() {
+    if rebuilds_in(turn.steps) > 0 {
+      later.slot_count() == turn.start.slots.slot_count() and later.marker_count() == 0
+    }
+  }
+
+  // A new word that fits joins the end of its chain, or reuses the first marker that it passed, or
+  // displaces only richer words. A rebuild may then move it. `put_new` claims the same of each
+  // move.
+  claim every index, turn in result.turns {
+    later = result.table_after(index + 1).slots
+    is_same_size = later.slot_count() == turn.start.slots.slot_count()
+    if is_insertion(turn) and is_same_size and rebuilds_in(turn.steps) == 0 {
       later.has_placed(turn.operation.word, turn.start.slots)
     }
   }

@@ -4,7 +4,7 @@ import ./chaining { Chaining }
 import ./hashing { SlotCount }
 import ./linear { Linear }
 import ./robin_hood { RobinHood, yields_only_to_poorer }
-import ./steps { Entry, Search, Step, probes_in }
+import ./steps { Entry, Search, Step, probes_in, rebuilds_in }
 
 pub table Strategy | label: Str {
   chaining         | "Chaining"
@@ -58,6 +58,27 @@ pub spec fn Slots.word_count(self) -> Int {
   }
 }
 
+pub spec fn Slots.marker_count(self) -> Int {
+  if self is :linear(it) { it.marker_count() } else { 0 }
+}
+
+// Markers outnumber empty slots.
+pub spec fn Slots.is_clogged(self) -> Bool {
+  self is :linear(it) and it.marker_count() > it.empty_count()
+}
+
+// They would once this word had taken a marker's slot, or else an empty one.
+pub spec fn Slots.clogs_by_adding(self, word: Str) -> Bool {
+  :linear(it) = self else return false
+  (markers, empty) = (it.marker_count(), it.empty_count())
+  if it.reuses_marker(word) { markers - 1 > empty } else { markers > empty - 1 }
+}
+
+// They would once a word had become a marker.
+pub spec fn Slots.clogs_by_removing(self) -> Bool {
+  self is :linear(it) and it.marker_count() + 1 > it.empty_count()
+}
+
 pub spec fn Slots.is_at(self, word: Str, at: Int) -> Bool {
   match self {
     :chaining(it) => it.is_at(word, at)
@@ -93,6 +114,7 @@ pub spec fn Slots.has_placed(self, word: Str, earlier: Slots) -> Bool {
 }
 
 pub fn Slots.search(self, word: Str, edit steps: List<Step>) -> Search {
+  claim rebuilds_in(steps) == rebuilds_in(old steps)
   claim match result {
     :found(at) => @is_at(word, at) and @copies(word) > 0
     :opening(at) => @is_opening(word, at) and @copies(word) == 0
@@ -126,6 +148,8 @@ pub fn Slots.miss_probes(self, home: Size) -> Int {
 pub fn Slots.put(edit self, word: Str, at: Int, edit steps: List<Step>) {
   proved require @is_opening(word, at) and @word_count() < @slot_count()
   claim @has_placed(word, old self)
+  claim @is_clogged() == (old self).clogs_by_adding(word) and @marker_count() <= old @marker_count()
+  claim rebuilds_in(steps) == rebuilds_in(old steps)
   claim @strategy() == old @strategy()
   claim @slot_count() == old @slot_count() and @word_count() == old @word_count() + 1
   claim every other: Text {
@@ -141,6 +165,9 @@ pub fn Slots.put(edit self, word: Str, at: Int, edit steps: List<Step>) {
 
 pub fn Slots.erase(edit self, word: Str, at: Int, edit steps: List<Step>) {
   proved require @is_at(word, at)
+  claim @is_clogged() == old @clogs_by_removing()
+  claim @marker_count() == old @marker_count() + Int(self is :linear(_))
+  claim rebuilds_in(steps) == rebuilds_in(old steps)
   claim @strategy() == old @strategy()
   claim @slot_count() == old @slot_count() and @word_count() == old @word_count() - 1
   claim every other: Text {

@@ -44,6 +44,8 @@ pub spec fn probes_in(steps: [Step]) -> Int {
   })
 }
 
+pub spec fn rebuilds_in(steps: [Step]) -> Int { steps.count(step => step is :rebuild(_, _)) }
+
 pub fn count_probes(steps: [Step]) -> Int {
   claim result == probes_in(steps)
 
