@@ -52,6 +52,10 @@ pub fn Chaining.search(self, word: Str, edit steps: List<Step>) -> Search {
     :no_room => false
   }
 
+  claim if result is not :found(_) {
+    probes_in(steps) == probes_in(old steps) + @miss_probes(home_of(word, @chains.size))
+  }
+
   claim if result is :found(link) { probes_in(steps) == probes_in(old steps) + link + 1 }
 
   slot = home_of(word, @chains.size)

@@ -1,6 +1,6 @@
 // A set of words that grows as it fills. The claims here are about one operation, and those in
 // run.stet are about a whole sequence.
-import ./hashing { SlotCount }
+import ./hashing { SlotCount, home_of }
 import ./slots { Slots, Strategy }
 import ./steps { Entry, Step, probes_in, rebuilds_in }
 
@@ -43,6 +43,11 @@ pub fn HashTable.find(self, word: Str, edit steps: List<Step>) -> Bool {
     if entry.word == word and @slots.has_entry(entry) {
       probes_in(steps) == probes_in(old steps) + entry.distance + 1
     }
+  }
+
+  claim if not result {
+    probes_in(steps)
+      == probes_in(old steps) + @slots.miss_probes(home_of(word, @slots.slot_count()))
   }
 
   claim terminates

@@ -79,6 +79,10 @@ pub fn Linear.search(self, word: Str, edit steps: List<Step>) -> Search {
     :no_room => @word_count() == @slots.size and @copies(word) == 0
   }
 
+  claim if result is not :found(_) {
+    probes_in(steps) == probes_in(old steps) + @miss_probes(home_of(word, @slots.size))
+  }
+
   claim if result is :found(at) {
     is_past_home(word, at, probes_in(steps) - probes_in(old steps) - 1, @slots.size)
   }

@@ -1,5 +1,6 @@
 // Runs a whole plan ahead of time, so that the page can go to any step, forward or back.
 import ./hash_table { HashTable }
+import ./hashing { home_of }
 import ./plan { Operation, Plan }
 import ./slots { Strategy }
 import ./steps { Entry, Step, probes_in, rebuilds_in }
@@ -112,6 +113,14 @@ pub fn Run.new(plan: Plan, strategy: Strategy) -> Run {
           and turn.start.slots.has_entry(entry) {
         probes_in(turn.steps) == entry.distance + 1
       }
+    }
+  }
+
+  // Looking for any other takes just the probes that the figure "Miss" counts for its home.
+  claim every turn in result.turns {
+    (slots, word) = (turn.start.slots, turn.operation.word)
+    if turn.operation.verb is :find and slots.copies(word) == 0 {
+      probes_in(turn.steps) == slots.miss_probes(home_of(word, slots.slot_count()))
     }
   }
 

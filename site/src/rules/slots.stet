@@ -1,7 +1,7 @@
 // One face for the three ways of handling collisions, so that the rules about duplicates and growth
 // are written once.
 import ./chaining { Chaining }
-import ./hashing { SlotCount }
+import ./hashing { SlotCount, home_of }
 import ./linear { Linear }
 import ./robin_hood { RobinHood, yields_only_to_poorer }
 import ./steps { Entry, Search, Step, probes_in, rebuilds_in }
@@ -119,6 +119,10 @@ pub fn Slots.search(self, word: Str, edit steps: List<Step>) -> Search {
     :found(at) => @is_at(word, at) and @copies(word) > 0
     :opening(at) => @is_opening(word, at) and @copies(word) == 0
     :no_room => @word_count() == @slot_count() and @copies(word) == 0
+  }
+
+  claim if @copies(word) == 0 {
+    probes_in(steps) == probes_in(old steps) + @miss_probes(home_of(word, @slot_count()))
   }
 
   claim every entry: Entry {

@@ -28,6 +28,10 @@ pub type MeanProbes = Decimal(2)
 
 // The probes of a miss, averaged over every slot as its home. A half is rounded up.
 pub fn average_miss(slots: Slots) -> MeanProbes {
+  spec size = slots.slot_count()
+  spec probes = range_list(0, size).sum(home => slots.miss_probes(home))
+  claim -size < 2 * (result.units * size - 100 * probes) <= size
+
   var total = 0
   for home in 0..slots.slot_count() { total += slots.miss_probes(home) }
   MeanProbes.units((total * 200 / slots.slot_count() + 1) / 2)
