@@ -2,7 +2,8 @@
 
 A web page for anyone who's preparing for interviews. It follows inserts, lookups and deletions slot
 by slot through chaining, linear probing and Robin Hood hashing, including the move to a larger
-table. It's written in Stet, whose pages are experimental, and has been tried only in Chromium.
+table and the rebuild that clears markers. It's written in Stet, whose pages are experimental, and has
+been tried only in Chromium.
 
     stet run --watch    # serves it, and prints where
     stet release        # writes the site to site/dist, to be served at the top of a site
@@ -10,14 +11,14 @@ table. It's written in Stet, whose pages are experimental, and has been tried on
 
 ## Using it
 
-- Press **Play**, or choose one of six **lessons**, each of which answers an interview question.
+- Press **Play**, or choose one of seven **lessons**, each of which answers an interview question.
 - Type words and press **Add**, **Find** or **Remove**. They join the end of the sequence and play.
   **Edit** takes a whole sequence as text, such as `add cat dog` and then `remove cat`. Once it has
   changes, Esc doesn't close it, but lets Tab leave the field.
 - ← and → take a step, or with Shift a whole operation. P plays and pauses. The tabs, the limit's
   slider, the Python and the comparison keep the plain arrows while they have the focus.
-- The tabs show the same operation in each kind of table. Changing the fullness limit or the first
-  size runs the whole sequence again.
+- The tabs show the same operation in each kind of table. Changing the fullness limit, the first
+  size or **Rebuild to clear markers** runs the whole sequence again.
 - **Find words that collide** offers three that share a home with the last word in the field, or
   else with the current one. Press it again for others.
 - Below the table are a histogram of distances from home, the current step in Python, and the three
@@ -30,52 +31,57 @@ table. It's written in Stet, whose pages are experimental, and has been tried on
 
 These are proved for all three strategies, and for any words, sequence and settings. The claims are
 on `Run.new` in [run.stet](site/src/rules/run.stet), which the page calls to run a sequence. They
-also say that it runs the operations in order, with the given strategy, first size and limit.
+also say that it runs the operations in order, with the given strategy and settings.
 
 1. **After every operation, each stored word can be found and appears exactly once.** The stored
-   words are just those that were added and not removed since, even when the table grows. No other
-   word is found.
+   words are just those that were added and not removed since, even when the table grows or is
+   rebuilt. No other word is found.
 2. **Deleting a word never hides another.** Whether an operation finds its word depends only on the
    adds and removes of that same word.
 3. **The table grows only when an insertion would pass the fullness limit.** Then it always does, to
    twice the size, so it's never past the limit.
+4. **With rebuilding on, markers never outnumber empty slots after an operation.** The table is
+   rebuilt, once, just when they otherwise would, and never with the setting off.
+5. **A rebuild never changes the table's size or which words are stored.** It leaves no marker.
 
 These things that the page teaches are proved too. The first three also hold of each word's move to a
-larger table.
+larger or a fresh table.
 
 - In linear probing, a new word takes the first slot from its home that has no word, and so reuses the
-  first marker that it passed. No other slot changes.
+  first marker that it passed. No other slot changes, unless a rebuild follows.
 - In a Robin Hood insertion, a word loses its slot only to one that's farther from home there. So on a
   tie it stays.
 - A chained word joins the end of its home's chain.
 - Each entry that a table lists is at the spot that it names. Its distance is the number of slots from
   its home, round the end if need be, or the number of links before it.
 - Finding a stored word takes one probe more than its distance.
+- Looking for a word that isn't stored takes just the probes that Miss counts for its home, and Miss
+  is their average over the slots, to the nearest hundredth.
 - A word's home is its hash, as defined below, modulo the number of slots.
 
 It's also proved that running a sequence never panics or loops forever, and that the histogram's bars
 count each entry that they're given once.
 
 **Where the proofs stop.** They end at the tables and answers that `Run.new` returns. That code also
-writes down its steps, which the page plays back, and of those only the last and the number of probes
-in a successful find are proved.
+writes down its steps, which the page plays back, and of those only the last, the number of probes
+in a find and whether there's a rebuild are proved.
 
 **The rest is only tested:**
 
 | What | How |
 |-|-|
-| The playback | At every step, each stored word is seen exactly once, including the operation's own. Each step agrees with the scene, the probes go on from home one at a time, and the last scene is the real table. |
+| The playback | At every step, each stored word is seen exactly once, including the operation's own. Each step agrees with the scene, the probes go on from home one at a time, the right word's home is labeled, and the last scene is the real table. |
 | The layout | The table is read back from where the words are drawn, and no two share a place. |
-| The Python | After every operation it has the page's answer, size and slots, and it grows when the page does at every limit and first size. The lines that light up are read back for a few steps. Otherwise it's only tested that some do. |
-| A chain's order after a removal, Robin Hood's shifts, the order of moves, and that growing drops the markers | Examples, and agreement with the Python. |
+| The Python | The text that's shown is run, with the setting on and off. After every operation it has the page's answer, size and slots. It rebuilds when the page does, and it grows when the page does at every limit and first size. The lines that light up are read back for a few steps. Otherwise it's only tested that some do. |
+| A chain's order after a removal, Robin Hood's shifts, the order of moves in growing and rebuilding, and that growing drops the markers | Examples, and agreement with the Python. |
 | Reading words, text and links | Examples, and every ASCII character in a word. |
-| The narration, the other probe counts, and the words that collide | Examples and generated inputs. |
+| The narration, the meter's counts, the other probe counts, and the words that collide | Examples and generated inputs. |
 | Keeping a sequence | A reload, Undo and Redo after each kind of change, and Back after each that replaces it. |
 | That the controls reach `Run.new`, and that the views show its results | Page tests, with answers worked out by hand. |
 
 The playback and the Python are tried on the plans in [plans.stet](site/src/rules/plans.stet). Those
 are every operation on every table that five chosen words can make in four slots, and random sequences
-of up to 100 operations, each with its own words and settings.
+of up to 100 operations, each with its own words and settings. Some are made to rebuild often.
 
 **Checked at run time:** a step that lifts a word from an empty spot, or puts down one that isn't in
 hand, panics and isn't drawn.
@@ -85,13 +91,15 @@ hand, panics and isn't drawn.
 - Markers don't count toward the fullness limit, and never make the table grow. In linear probing the
   meter counts them apart from the words, and also the empty slots, which have neither.
 - **Miss** is the probes that Find would take for a word that isn't stored, averaged over every slot
-  as its home.
+  as its home. It has two decimals, and a half is rounded up.
 - With **Rebuild to clear markers** on, an add or a remove that leaves more markers than empty slots
   ends with a rebuild. A tie doesn't, and nor does an add that grows the table. With it off, nothing
   does. Chaining and Robin Hood have no markers, and are unaffected.
 - A rebuild moves every word, even one that was just added, to a fresh table of the same size. They go
   in slot order from slot 0, each in its own step, and no marker is left. Those steps and their probes
   belong to the operation that caused them, whose answer is unchanged.
+- While words move, the meter describes the new table, and counts those that have yet to move as in it.
+- The Python has the lines that rebuild only while the setting is on.
 - A link gives the setting as `rebuild=on` or `rebuild=off`. One that doesn't give it has it off, and
   one with any other value can't be read.
 
