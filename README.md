@@ -9,6 +9,13 @@ been tried only in Chromium.
     stet release        # writes the site to site/dist, to be served at the top of a site
     stet prove --thorough && stet test --thorough --scripts    # needs Chromium and Python 3
 
+## An open question for the owner
+
+**May one add grow the table twice?** With 4 slots and a limit of 10% to 12%, the first word would be
+past the limit even in 8. A single doubling can't keep rule 3 there, so the table grows to 8, looks for
+the word's place, and grows again to 16. Each doubling has its own steps, and the add takes 3 probes.
+No other add needs two. The other choices were to go straight to 16, or to refuse those settings.
+
 ## Using it
 
 - Press **Play**, or choose one of seven **lessons**, each of which answers an interview question.
@@ -39,7 +46,7 @@ also say that it runs the operations in order, with the given strategy and setti
 2. **Deleting a word never hides another.** Whether an operation finds its word depends only on the
    adds and removes of that same word.
 3. **The table grows only when an insertion would pass the fullness limit.** Then it always does, to
-   twice the size, so it's never past the limit.
+   twice the size, and again if the insertion would still pass it. So it's never past the limit.
 4. **With rebuilding on, markers never outnumber empty slots after an operation.** The table is
    rebuilt, once, just when they otherwise would, and never with the setting off.
 5. **A rebuild never changes the table's size or which words are stored.** It leaves no marker.
@@ -98,7 +105,8 @@ hand, panics and isn't drawn.
 - A rebuild moves every word, even one that was just added, to a fresh table of the same size. They go
   in slot order from slot 0, each in its own step, and no marker is left. Those steps and their probes
   belong to the operation that caused them, whose answer is unchanged.
-- While words move, the meter describes the new table, and counts those that have yet to move as in it.
+- While two tables are drawn, the meter names the one that it describes, as its caption does: "New
+  table" in growing, and "Fresh table" in a rebuild. It counts the words that have yet to move as in it.
 - The Python has the lines that rebuild only while the setting is on.
 - A link gives the setting as `rebuild=on` or `rebuild=off`. One that doesn't give it has it off, and
   one with any other value can't be read.
@@ -116,13 +124,15 @@ hand, panics and isn't drawn.
 
 - Fullness is words divided by slots, and may equal the limit. Markers don't count, and adding a word
   that's already there never grows the table. It never shrinks.
+- A table begins at its first size, even if the limit leaves it no room for a word. The meter then says
+  "grows past 0". The first add grows it, and the narration says that there's no word to move.
 - Only linear probing leaves markers. A new word reuses the first that it passed, and growing drops
   them all. If no slot is empty, a search stops after one lap. Robin Hood shifts words back instead,
   and on a tie the word that's in the slot stays.
 - A chain grows at its end, and a chained word's distance is the number of links before it.
 - The hash is `h × 31 + code` over a word's characters, in 32 bits. Case matters.
 - So that they can be drawn, a word has up to 12 characters (letters, digits, `-`, `_` and
-  apostrophes), and a sequence up to 100 operations. The limit runs from 25% to 100%.
+  apostrophes), and a sequence up to 100 operations. The limit runs from 10% to 100%.
 - A link can give any limit in that range, and any first size from 4 to 16. The slider then sits at the
   nearest 5%. A link that can't be read opens the first lesson, and stays in the address until
   something changes.
