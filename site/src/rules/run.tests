@@ -1,4 +1,5 @@
 import ./hash_table { FirstSlotCount, LimitPercent }
+import ./hashing { hash_of }
 import ./plan { read_operations }
 import ./plans { Length, churning_plan }
 import ./spread { average_miss }
@@ -99,4 +100,34 @@ test "the setting changes no step of chaining or Robin Hood" (seed: Int, length:
     expect Run(chosen, strategy).turns.map(turn => turn.steps)
       == Run(Plan { ..chosen, clears_markers: false }, strategy).turns.map(turn => turn.steps)
   }
+}
+
+// Sums up each operation's number of steps, its probes, its moves and the table that it leaves.
+fn digest_of(whole: Run) -> u32 {
+  var digest: u32 = 0
+  for index, turn in whole.turns {
+    work = "{turn.steps.size} {count_probes(turn.steps)} {moves(turn)}"
+    digest = hash_of("{digest} {work} {layout(whole.table_after(index + 1))}")
+  }
+
+  digest
+}
+
+test "every limit from 25% up runs as it did when that was the lowest" {
+  rounds =
+    List.filled_by(12, n => "add a{n * n} b{n * 7} c{n}; remove a{n * n} c{n / 2}; find b{n}")
+  operations = read_operations(rounds.join(";"))
+  var digest: u32 = 0
+  for slot_count in 4..=16 {
+    for limit in 25..=100 {
+      clears_markers = (slot_count + limit) % 2 == 0
+      chosen = Plan { operations: copy operations, slot_count, limit, clears_markers }
+      for strategy in Strategy.all {
+        digest = hash_of("{digest} {digest_of(Run(chosen, strategy))}")
+      }
+    }
+  }
+
+  // This was recorded before the limit could go lower.
+  expect digest == 3_788_312_471
 }
