@@ -13,7 +13,7 @@ exec("".join(line for line in open("hash_table.py") if sys.argv[1] == "on" or "#
 pool = "AaAa AaBB BBAa BBBB cat pig ram elm ant fox cod bee".split()
 random.seed(1)
 for kind in (Chaining, LinearProbing, RobinHood):
-    for limit in (0.25, 0.75, 1.0) * 50:
+    for limit in (0.1, 0.25, 0.75, 1.0) * 50:
         table, model = kind(4, limit), set()
         for word in random.choices(pool, k=40):
             if random.random() < 0.6:

@@ -38,7 +38,7 @@ fn filled_tables(strategy: Strategy) -> List<Run> {
   operations = List.filled_by(max_operations, number => Operation { verb: :add, word: "w{number}" })
   var runs = List<Run>()
   for slot_count in 4..=16 {
-    for limit in 25..=100 {
+    for limit in 10..=100 {
       if Strategy.all[(slot_count + limit) % 3] != strategy { continue }
       runs.push(Run(Plan { operations: copy operations, slot_count, limit }, strategy))
     }

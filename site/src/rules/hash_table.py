@@ -23,7 +23,7 @@ class HashTable:
         found, at = self.search(word)
         if found:  #: duplicate
             return  #: duplicate
-        if (self.count + 1) / len(self.slots) > self.limit:  #: have_room grow
+        while (self.count + 1) / len(self.slots) > self.limit:  #: have_room grow
             self.grow()  #: grow
             _, at = self.search(word)  #: drop_old_table
         self.put(word, at)

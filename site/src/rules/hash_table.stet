@@ -4,8 +4,8 @@ import ./hashing { SlotCount, home_of }
 import ./slots { Slots, Strategy }
 import ./steps { Entry, Step, probes_in, rebuilds_in }
 
-// These two ranges leave room for at least one word, so one doubling is always enough.
-pub type LimitPercent = Int where 25 <= it <= 100
+// A low limit can leave a small table no room for even one word.
+pub type LimitPercent = Int where 10 <= it <= 100
 pub type FirstSlotCount = Int where 4 <= it <= 16
 
 pub type HashTable {
@@ -18,7 +18,7 @@ pub type HashTable {
   claim every word: Text { @slots.copies(word) <= 1 }
   claim @word_count == @slots.word_count()
   // The table is never fuller than its limit.
-  claim max(@word_count, 1) * 100 <= @limit * @slots.slot_count()
+  claim @word_count * 100 <= @limit * @slots.slot_count()
   // With rebuilding on, markers never outnumber empty slots.
   claim if @clears_markers { not @slots.is_clogged() }
 
@@ -55,6 +55,12 @@ pub fn HashTable.find(self, word: Str, edit steps: List<Step>) -> Bool {
   @slots.search(word, edit steps) is :found(_)
 }
 
+// The size that a table reaches if it doubles just until this many words are within the limit.
+pub spec fn slots_needed(word_count: Int, slot_count: Int, limit: LimitPercent) -> Int {
+  if slot_count < 1 or word_count * 100 <= limit * slot_count { return slot_count }
+  slots_needed(word_count, 2 * slot_count, limit)
+}
+
 // Returns false if the word was already there.
 pub fn HashTable.add(edit self, word: Str, edit steps: List<Step>) -> Bool {
   claim result == ((old @slots).copies(word) == 0) and @limit == old @limit
@@ -65,7 +71,8 @@ pub fn HashTable.add(edit self, word: Str, edit steps: List<Step>) -> Bool {
 
   // The table grows when a new word would take it past its limit, and only then.
   spec would_pass = old ((@word_count + 1) * 100 > @limit * @slots.slot_count())
-  claim @slots.slot_count() == old @slots.slot_count() * if result and would_pass { 2 } else { 1 }
+  spec needed = old slots_needed(@word_count + 1, @slots.slot_count(), @limit)
+  claim @slots.slot_count() == if result and would_pass { needed } else { old @slots.slot_count() }
 
   spec would_clog = result and not would_pass and (old @slots).clogs_by_adding(word)
   spec rebuilds = (old @clears_markers) and would_clog
@@ -76,18 +83,20 @@ pub fn HashTable.add(edit self, word: Str, edit steps: List<Step>) -> Bool {
   claim if not result { identical(self, old self) }
   claim terminates
 
-  search = @slots.search(word, edit steps)
+  var search = @slots.search(word, edit steps)
   if search is :found(_) { return false }
-  if search is :opening(at) and @word_count < capacity(@slots.slot_count(), @limit) {
-    steps.push(:have_room)
-    @slots.put(word, at, edit steps)
-    if @clears_markers { rebuild_if_clogged(edit @slots, edit steps) }
-  } else {
+  if @word_count < capacity(@slots.slot_count(), @limit) { steps.push(:have_room) }
+
+  // Under 13%, a first word doesn't fit in 8 slots, so a table of 4 has to double twice.
+  while @word_count >= capacity(@slots.slot_count(), @limit) {
     steps.push(:grow(2 * @slots.slot_count()))
     @slots = moved_to(2 * @slots.slot_count(), @slots, edit steps)
-    put_new(edit @slots, word, edit steps)
+    search = @slots.search(word, edit steps)
   }
 
+  :opening(at) = search else never
+  @slots.put(word, at, edit steps)
+  if @clears_markers { rebuild_if_clogged(edit @slots, edit steps) }
   @word_count += 1
   true
 }

@@ -18,13 +18,25 @@ test "a robbery lights the lines of the search, and then those that carry the lo
     "home(self, h = 0",
     "search(self, i = (i + 1) % len(self.slots)",
     "search(self, if self.distance(self.slots[i], i) < far:",
-    "add(self, if (self.count + 1) / len(self.slots) > self.limit:",
+    "add(self, while (self.count + 1) / len(self.slots) > self.limit:",
     "put(self, self.slots[i], word = word, other",
     "put(self, i = (i + 1) % len(self.slots)",
     "put(self, while self.slots[i] is not EMPTY:",
     "put(self, self.slots[i] = word",
     "add(self, self.count += 1",
   ]
+}
+
+test "a table that grows twice goes round the loop twice" {
+  turn =
+    Run(Plan { operations: read_operations("add a"), slot_count: 4, limit: 10 }, :linear).turns[0]
+  search: List<Text> = ["home(self, h = 0", "search(self, if self.slots[i] is EMPTY:"]
+  growth: List<Text> = [
+    "add(self, while (self.count + 1) / len(self.slots) > self.limit:",
+    "add(self, _, at = self.search(word)",
+  ]
+  ending: List<Text> = ["put(self, self.slots[i] = word", "add(self, self.count += 1"]
+  expect lit(turn) == search + growth + search + growth + search + ending
 }
 
 test "a rebuild lights the test in the operation that caused it, and then its own lines" {

@@ -25,7 +25,11 @@ pub type Length = Int where 0 <= it <= max_operations
 pub fn varied_plan(seed: Int, length: Length = max_operations) -> Plan {
   var rng = random.new(seed), operations = List<Operation>()
   slot_count = rng.between(4, 16)
-  limit = if rng.chance(0.5) { [25, 50, 75, 100, 100][rng.below(5)] } else { rng.between(25, 100) }
+  limit = if rng.chance(0.5) {
+    [10, 25, 50, 75, 100, 100][rng.below(6)]
+  } else {
+    rng.between(10, 100)
+  }
 
   // Some plans mostly add, and grow large. Others remove as much, and fill up with markers.
   share_of_new = 0.15 + 0.85 * rng.float()
@@ -49,7 +53,7 @@ pub fn varied_plan(seed: Int, length: Length = max_operations) -> Plan {
 pub fn churning_plan(seed: Int, length: Length = max_operations) -> Plan {
   var rng = random.new(seed), operations = List<Operation>(), stored = List<Text>()
   (slot_count, limit) =
-    (rng.between(4, 16), if rng.chance(0.5) { 100 } else { rng.between(25, 100) })
+    (rng.between(4, 16), if rng.chance(0.5) { 100 } else { rng.between(10, 100) })
   level = rng.between(1, slot_count + 2)
   for _ in 0..length {
     if stored.size >= level or (not stored.is_empty() and rng.chance(0.4)) {

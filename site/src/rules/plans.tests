@@ -11,7 +11,8 @@ test "varied plans reach the cases that are easy to miss" {
   expect Set.of(plans.map(it => it.operations[0].verb)).size == 3
 
   linear = plans.flat_map(it => Run(it, :linear).turns)
-  expect linear.any(turn => turn.start.slots.slot_count() >= 512)
+  expect linear.any(turn => turn.start.slots.slot_count() >= 1024)
+  expect linear.any(turn => turn.steps.has(:drop_old_table) and turn.start.word_count == 0)
   expect linear.any(turn => turn.steps.has(:finish_lap) and turn.steps.has(:have_room))
   expect linear.any(turn => turn.steps.has(:drop_old_table) and turn.start.slots.markers().size > 1)
 

@@ -1,5 +1,5 @@
 // Runs a whole plan ahead of time, so that the page can go to any step, forward or back.
-import ./hash_table { HashTable }
+import ./hash_table { HashTable, LimitPercent, slots_needed }
 import ./hashing { home_of }
 import ./plan { Operation, Plan }
 import ./slots { Strategy }
@@ -32,14 +32,17 @@ spec fn is_insertion(turn: Turn) -> Bool {
   turn.operation.verb is :add and turn.start.slots.copies(turn.operation.word) == 0
 }
 
-spec fn slots_needed_after(turn: Turn, limit: Int) -> Int {
+spec fn slots_needed_after(turn: Turn, limit: LimitPercent) -> Int {
   size = turn.start.slots.slot_count()
-  would_pass = (turn.start.slots.word_count() + 1) * 100 > limit * size
-  if is_insertion(turn) and would_pass { 2 * size } else { size }
+  if is_insertion(turn) {
+    slots_needed(turn.start.slots.word_count() + 1, size, limit)
+  } else {
+    size
+  }
 }
 
 // Without a rebuild, the operation would leave more markers than empty slots. Growing leaves none.
-spec fn would_clog(turn: Turn, limit: Int) -> Bool {
+spec fn would_clog(turn: Turn, limit: LimitPercent) -> Bool {
   (slots, word) = (turn.start.slots, turn.operation.word)
   match turn.operation.verb {
     :add => is_insertion(turn)
@@ -71,7 +74,7 @@ pub fn Run.new(plan: Plan, strategy: Strategy) -> Run {
     turn.steps.last() == :finish(is_kept(plan.operations[..index], turn.operation.word))
   }
 
-  // The table doubles when an insertion would pass the chosen limit, and else keeps its size.
+  // The table doubles while an insertion would pass the chosen limit, and else keeps its size.
   claim every index, turn in result.turns {
     result.table_after(index + 1).slots.slot_count() == slots_needed_after(turn, plan.limit)
   }

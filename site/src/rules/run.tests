@@ -102,6 +102,50 @@ test "the setting changes no step of chaining or Robin Hood" (seed: Int, length:
   }
 }
 
+fn limited(text: Str, strategy: Strategy, slot_count: FirstSlotCount, limit: LimitPercent) -> Run {
+  Run(Plan { operations: read_operations(text), slot_count, limit }, strategy)
+}
+
+fn sizes(whole: Run) -> List<Int> { tables_of(whole)[1..].map(words => words.slots.slot_count()) }
+
+fn filled_slots(whole: Run) -> List<Int> { whole.end.slots.entries().map(entry => entry.spot.slot) }
+
+test "a limit of 10% grows the table early, and may be reached exactly" {
+  strategy = each(Strategy.chaining, :linear, :robin_hood)
+  whole = limited("add a b c d", strategy, 16, 10)
+  expect sizes(whole) == [16, 32, 32, 64] and filled_slots(whole) == [33, 34, 35, 36]
+  expect count_probes(whole.turns[3].steps) == 5
+
+  exact = limited("add a b c", strategy, 10, 10)
+  expect sizes(exact) == [10, 20, 40] and filled_slots(exact) == [17, 18, 19]
+}
+
+test "a table with no room for a word keeps its size until one is added" {
+  whole = limited("find a; remove a; add a", each(Strategy.chaining, :linear, :robin_hood), 8, 10)
+  expect sizes(whole) == [8, 8, 16] and filled_slots(whole) == [1]
+  expect count_probes(whole.turns[2].steps) == 2
+}
+
+test "under 13%, the first word doubles a table of four slots twice" {
+  strategy = each(Strategy.chaining, :linear, :robin_hood)
+  for limit in 10..=12 {
+    whole = limited("find a; add a; remove a; add b c", strategy, 4, limit)
+    steps = whole.turns[1].steps
+    expect sizes(whole) == [4, 16, 16, 16, 32] and count_probes(steps) == 3
+    expect steps.filter(step => step is :grow(_)) == [:grow(8), :grow(16)]
+  }
+
+  expect sizes(limited("add a b", strategy, 4, 13)) == [8, 16]
+  expect sizes(limited("add a b", strategy, 5, 10)) == [10, 20]
+}
+
+test "a hundred words at 10% take 1,024 slots" {
+  words = List.filled_by(100, index => "w{index + 1}").join(" ")
+  slots = limited("add {words}", each(Strategy.chaining, :linear, :robin_hood), 16, 10).end.slots
+  expect slots.slot_count() == 1024
+  expect slots.entries().first_where(entry => entry.word == "w10")?.spot.slot == 214
+}
+
 // Sums up each operation's number of steps, its probes, its moves and the table that it leaves.
 fn digest_of(whole: Run) -> u32 {
   var digest: u32 = 0
