@@ -53,11 +53,7 @@ fn Narrator.tell(self, step: Step) -> Remark {
     :stop_shifting(slot) => @stop_shifting(slot)
     :have_room =>
       Remark("There’s room", "{@fullness()}, which is within the {@turn.start.limit}% limit.")
-    :grow(size) => Remark(
-      "Too full",
-      "{@fullness()}, which is past the {@turn.start.limit}% limit. "
-        + "First, every word moves to a table of {size}.",
-    )
+    :grow(size) => @grow(size)
     :rebuild(markers, empty) => Remark(
       "Time to rebuild",
       "That leaves {markers.with_noun("marker", "markers")} and "
@@ -146,6 +142,16 @@ fn Narrator.stop_shifting(self, slot: Int) -> Remark {
   Remark("Nothing to shift", "{reason}, so no search needs to cross the hole. It can stay empty.")
 }
 
+fn Narrator.grow(self, size: Int) -> Remark {
+  upshot = if @was.word_count() == 0 {
+    "First, the table grows to {size}. There’s no word to move."
+  } else {
+    "First, every word moves to a table of {size}."
+  }
+
+  Remark("Too full", "{@fullness()}, which is past the {@turn.start.limit}% limit. {upshot}")
+}
+
 fn Narrator.move(self, word: Str, from: Int, journey: [Step]) -> Remark {
   entry = @now.board.entry_of(word) else panic("a word that moved isn't in the new table")
   home = home_of(word, @now.board.slot_count)
@@ -166,12 +172,12 @@ fn Narrator.move(self, word: Str, from: Int, journey: [Step]) -> Remark {
 fn Narrator.drop_old_table(self) -> Remark {
   markers = @was.old_board?.markers.size else panic("a step drops a table that isn't there")
   extra = if markers > 0 { ", along with its {markers.with_noun("marker", "markers")}" } else { "" }
+  headline = if @now.word_count() == 0 { "No word to move" } else { "Every word has moved" }
   if @turn.rebuilds() {
-    headline = if @now.word_count() == 0 { "No word to move" } else { "Every word has moved" }
     return Remark(headline, "The old table is thrown away{extra}. The fresh one has none.")
   }
 
-  Remark("Every word has moved", "The old table is thrown away{extra}. Now back to “{@word}”.")
+  Remark(headline, "The old table is thrown away{extra}. Now back to “{@word}”.")
 }
 
 fn Narrator.finish(self, was_there: Bool) -> Remark {
@@ -229,7 +235,7 @@ fn Narrator.compare(self, spot: Spot) -> Text {
 }
 
 fn Narrator.fullness(self) -> Text {
-  (words, size) = (@turn.start.word_count + 1, @turn.start.slots.slot_count())
+  (words, size) = (@turn.start.word_count + 1, @was.board.slot_count)
   "{words.with_noun("word", "words")} in {size} slots would be {percent(words, size)} full"
 }
 

@@ -1,5 +1,5 @@
 import ./hash_table { FirstSlotCount, LimitPercent }
-import ./plan { Plan, Verb, read_operations }
+import ./plan { Plan, Verb, max_operations, read_operations }
 import ./plans { Length, Pick, churning_plan, crowded_plan, small_world, varied_plan }
 import ./run { Run }
 
@@ -65,6 +65,27 @@ test "a rebuild with no words doesn't say that any moved" {
     == "No word to move: The old table is thrown away, along with its 3 markers. The fresh one has none."
 }
 
+test "growing with no words doesn't say that any move" {
+  expect story("add a", each(Strategy.chaining, :linear, :robin_hood), limit: 10)[2..4] == [
+    "Too full: 1 word in 8 slots would be 12.5% full, which is past the 10% limit. First, the table grows to 16. There’s no word to move.",
+    "No word to move: The old table is thrown away. Now back to “a”.",
+  ]
+}
+
+test "each of two doublings gives the size that's too full" {
+  told = story("add a", each(Strategy.chaining, :linear, :robin_hood), slot_count: 4, limit: 12)
+  expect told.filter(remark => remark.starts_with("Too full")) == [
+    "Too full: 1 word in 4 slots would be 25% full, which is past the 12% limit. First, the table grows to 8. There’s no word to move.",
+    "Too full: 1 word in 8 slots would be 12.5% full, which is past the 12% limit. First, the table grows to 16. There’s no word to move.",
+  ]
+}
+
+test "growing with one word says that it moves" {
+  told = story("add a b", :linear, limit: 10)
+  expect told[2].ends_with("past the 10% limit. First, every word moves to a table of 32.")
+  expect told[4].starts_with("Every word has moved")
+}
+
 test "no rebuild is called growing, and nothing else is called a rebuild" (
   seed: Int,
   length: Length,
@@ -111,13 +132,17 @@ test "a varied plan is narrated, and finding a word takes one probe more than it
 }
 
 test "a table that's just past its limit never seems to be at it" {
-  // A size is 4 to 16, doubled. A hundred words never take more than 400 slots past their limit.
+  // A size is 4 to 16, doubled. A hundred words never take more than 1,000 slots past their limit.
   sizes = List
     .filled_by(13, index => 4 + index)
-    .flat_map(first => List.filled_by(7, doublings => first << doublings))
-  for size in sizes.filter(it => it <= 400) {
-    for limit in 25..=100 {
-      shown = percent(size * limit / 100 + 1, size)
+    .flat_map(first => List.filled_by(8, doublings => first << doublings))
+  for size in sizes.filter(it => it <= 1000) {
+    for limit in 10..=100 {
+      words = size * limit / 100 + 1
+
+      // Beyond 400 slots, a sequence is only long enough to pass the low limits.
+      if size > 400 and words > max_operations { continue }
+      shown = percent(words, size)
       expect shown.strip_suffix("%")?.to_float() is some(figure) and figure > F64(limit)
     }
   }
