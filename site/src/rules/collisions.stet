@@ -6,8 +6,8 @@ const wanted = 3
 
 const dictionary: Str = embed "dictionary.txt"
 
-// In a large table few real words share a slot, so "owl2" up to "owl999" come after them.
-const last_number = 999
+// In a large table few real words share a slot, so "owl2" up to "owl1999" come after them.
+const last_number = 1999
 
 pub data Collisions {
   others: List<Text>,

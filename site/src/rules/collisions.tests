@@ -28,7 +28,7 @@ test "the words are new, and collide both before and after they're added" (
 test "every slot has two rounds of words left, even if a whole sequence has come from it" {
   set_time_limit(2m)
   var slot_count = each(4..17)
-  while capacity(slot_count, 25) < max_operations + 1 + wanted { slot_count *= 2 }
+  while capacity(slot_count, 10) < max_operations + 1 + wanted { slot_count *= 2 }
 
   var counts = List.filled(slot_count, 0)
   for number in 1..=last_number {
@@ -42,7 +42,7 @@ test "every slot has two rounds of words left, even if a whole sequence has come
 expect read_words(numbered(last_number).join(" ")) == numbered(last_number)
 
 test "the button can fill a whole sequence with words that collide" {
-  var words = HashTable(:chaining, 8, 25), steps = List<Step>()
+  var words = HashTable(:chaining, 8, each(10, 25)), steps = List<Step>()
   while words.word_count < 100 {
     found = find_collisions(words, "dog", 0)
     expect found.others.size == 3
