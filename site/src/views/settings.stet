@@ -14,7 +14,7 @@ pub view Settings() {
     <input
       id="limit"
       type="range"
-      min="25"
+      min="10"
       max="100"
       step="5"
       value={session.open_plan.limit}
