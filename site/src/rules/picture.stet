@@ -17,7 +17,7 @@ const lane_height = 46
 // A point is the middle of a part's top edge.
 pub data Point { x: Int, y: Int }
 
-pub data Cell { key id: Text, slot: Int, at: Point, is_old: Bool, has_marker: Bool }
+pub data Cell { key id: Text, board_id: Text, slot: Int, at: Point, is_old: Bool, has_marker: Bool }
 
 // A word. It keeps its id as it moves, which lets it glide. One that's in hand has no distance.
 pub data Token { key id: Text, word: Text, at: Point, distance: Int?, is_old: Bool = false }
@@ -30,6 +30,7 @@ pub data Picture {
   columns: Int,
   height: Int = margin,
   captions: List<Caption> = [],
+  board_ids: List<Text> = [],
   cells: List<Cell> = [],
   tokens: List<Token> = [],
   trail: List<Point> = [],
@@ -42,10 +43,15 @@ pub fn Picture.cell_height(self) -> Int {
   if @is_chained { 30 } else { 64 }
 }
 
+// The slots that are within `reach` of any of these heights.
+pub fn Picture.cells_near(self, heights: [Int], reach: Int) -> List<Cell> {
+  @cells.filter(cell => heights.any(y => (cell.at.y - y).abs() <= reach))
+}
+
 pub fn Picture.new(scene: Scene, is_chained: Bool, columns: Int) -> Picture {
   var picture = Picture { is_chained, is_moving: scene.old_board is not none, columns }
   if scene.old_board is some(source) {
-    // A slot's id has its table's size, which in a rebuild isn't enough to tell the two apart.
+    // A table's id is its size, which in a rebuild isn't enough to tell the two apart.
     is_rebuild = source.slot_count == scene.board.slot_count
     picture.add_caption("Old table", source)
     _ = picture.add_board(source, is_old: true, id_prefix: if is_rebuild { "old " } else { "" })
@@ -84,13 +90,15 @@ fn Picture.add_board(
   id_prefix: Str = "",
 ) -> List<Point> {
   left = (@width() - (min(@columns, board.slot_count) - 1) * pitch) / 2
+  board_id = "{id_prefix}{board.slot_count}"
+  @board_ids.push(board_id)
   var tops = List<Point>()
   for first in 0..board.slot_count by @columns {
     @height += if @is_moving { 4 } else { lane_height }
     for slot in first..min(first + @columns, board.slot_count) {
       at = Point { x: left + (slot - first) * pitch, y: @height }
-      id = "{id_prefix}{slot} of {board.slot_count}"
-      @cells.push(Cell { id, slot, at, is_old, has_marker: board.markers.has(slot) })
+      id = "{slot} of {board_id}"
+      @cells.push(Cell { id, board_id, slot, at, is_old, has_marker: board.markers.has(slot) })
       tops.push(at)
     }
 

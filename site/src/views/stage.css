@@ -17,10 +17,8 @@ svg {
   font-family: var(--font-mono);
 }
 
-.cell, .token, .focus {
-  transition: translate var(--glide, 400ms) cubic-bezier(0.3, 0, 0.2, 1);
-  animation: appear var(--glide, 400ms);
-}
+.cell, .token, .focus { transition: translate var(--glide, 400ms) cubic-bezier(0.3, 0, 0.2, 1); }
+.cells, .token, .focus { animation: appear var(--glide, 400ms); }
 
 .caption { fill: var(--board-muted); font: 600 13px var(--font-sans); }
 

@@ -4,21 +4,27 @@ import ../rules/picture {
   Cell, Picture, Point, Token, cell_width, link_pitch, pitch, token_height, token_width,
 }
 import ../rules/scene { Scene }
-import ./scrolling { keep_in_view }
+import ./scrolling { keep_in_view, middle_of_view }
 
 // Distances from this one up share a color.
 pub const hottest = 4
 
-pub view Stage(shown: Scene, is_chained: Bool) {
-  var window_width = Window.size().0
+// The slots that are drawn go on at least this far out of view, so that they're ahead of a scroll.
+const spare_height = 400
 
-  live drawing = Picture(shown, is_chained, if @window_width < 700 { 4 } else { 8 })
+pub view Stage(shown: Scene, is_chained: Bool) {
+  var window_size = Window.size()
+
+  // The height in the drawing that has been scrolled to.
+  var middle_y = 0
+
+  live drawing = Picture(shown, is_chained, if @window_size.0 < 700 { 4 } else { 8 })
   live home = shown.home()
 
   task follow_window {
     loop {
       await Window.wait_for(["resize"])
-      @window_width = Window.size().0
+      @window_size = Window.size()
     }
   }
 
@@ -37,7 +43,24 @@ pub view Stage(shown: Scene, is_chained: Bool) {
     keep_in_view("stage", F64(@action_y + token_height / 2) / F64(@drawing.height))
   }
 
-  <div id="stage" class="stage">
+  // Thousands of slots take seconds to draw, so those that are far out of view are left out. The
+  // ones around the action are ready before the stage scrolls there.
+  live near_cells = @drawing.cells_near([@middle_y, @action_y], @window_size.1 + spare_height)
+
+  fn note_scroll() {
+    fraction = middle_of_view("stage") else return
+    @middle_y = (fraction * F64(@drawing.height)).to_int_clamped(0, @drawing.height)
+  }
+
+  // A change of scale brings other slots into view, with no scrolling.
+  task follow_scale {
+    restart on @window_size, @drawing.height
+
+    await next_draw()
+    note_scroll()
+  }
+
+  <div id="stage" class="stage" on.scroll={note_scroll()}>
     <svg
       key={@drawing.columns}
       style.--least-height="{@drawing.height * 7 / 10}px"
@@ -48,12 +71,17 @@ pub view Stage(shown: Scene, is_chained: Bool) {
       for caption in @drawing.captions {
         <text class="caption" x="20" y={caption.y + 14}>{caption.text}</text>
       }
-      for cell in @drawing.cells {
-        <SlotCell
-          cell={cell}
-          height={@drawing.cell_height()}
-          is_home={not cell.is_old and @home == cell.slot}
-        />
+      // A table fades in as a whole, so that a slot doesn't when it's scrolled to.
+      for board_id in @drawing.board_ids {
+        <g class="cells">
+          for cell in @near_cells.filter(near => near.board_id == board_id) {
+            <SlotCell
+              cell={cell}
+              height={@drawing.cell_height()}
+              is_home={not cell.is_old and @home == cell.slot}
+            />
+          }
+        </g>
       }
       if not is_chained { <Hops trail={@drawing.trail}/> }
       if @drawing.focus is some(at) {
