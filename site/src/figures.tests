@@ -2,7 +2,7 @@
 // eight slots, the home of "cat", "pig" and "ram" is 6, of "ant" 7, and of "cod" 0.
 import test_tabs { BrowserTab, css, open_tab }
 import ./app
-import ./reading { enter, finish, open_empty, slot_counts }
+import ./reading { enter, finish, meter_name, open_empty, slot_counts }
 
 with test_tabs
 
@@ -104,6 +104,19 @@ test "each word is drawn once at every step of a move, and the new one waits for
     "|ant cat|pig", "ant cat||", "ant|cat|", "|ant cat|", "|ant cat|pig", "|cat pig|ant",
     "|ant cat pig|",
   ]
+}
+
+test "the meter names the new table just while two are drawn, and the buttons stay still" {
+  set_time_limit(2m)
+  (strategy, width) = each(("chaining", 360), ("linear", 390), ("robin_hood", 1100))
+  tab = open_tab("/?table={strategy}&slots=16&limit=10&do=add,a,b&at=2")
+  tab.resize(width, 800)
+  buttons = tab.bounding_box(css(".transport"))
+  for (step, name) in [(1, ""), (2, "New table"), (3, "New table"), (4, "")] {
+    tab.type("Step", "{step}")
+    expect meter_name(tab) == name and tab.is_visible("New table, 32 slots") == (name != "")
+    expect tab.bounding_box(css(".transport")).y == buttons.y
+  }
 }
 
 test "both tables of the lesson on growing are in view at once" {

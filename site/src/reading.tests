@@ -24,4 +24,6 @@ pub fn headline(tab: BrowserTab) -> Text { tab.texts(css(".narration h2")).join(
 
 pub fn slot_counts(tab: BrowserTab) -> Text { tab.texts(css(".fullness li")).join(", ") }
 
+pub fn meter_name(tab: BrowserTab) -> Text { tab.texts(css(".fullness strong")).join("") }
+
 pub fn listed_words(tab: BrowserTab) -> Text { tab.texts(css(".operand")).join(" ") }

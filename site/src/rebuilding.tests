@@ -1,7 +1,7 @@
 // The setting "Rebuild to clear markers". The hash of "a" is 97, of "b" 98, and so on.
 import test_tabs { BrowserTab, css, open_tab, wait }
 import ./app
-import ./reading { contents, finish, headline, slot_counts }
+import ./reading { contents, finish, headline, meter_name, slot_counts }
 
 with test_tabs
 
@@ -77,6 +77,18 @@ test "the meter, the captions and the figures follow a rebuild" {
   expect contents(tab) == "8 slots: d in 4, e in 5, f in 6"
   expect tab.texts(css(".comparison tbody tr:nth-child(2) > *"))[2..]
     == ["0.00", "0", "0", "4", "12", "1.75"]
+}
+
+test "the meter names the fresh table just while two are drawn" {
+  tab = open_tab("/")
+  tab.click("Rebuilding")
+  tab.type("Step", "3")
+  expect headline(tab) == "Time to rebuild" and meter_name(tab) == "Fresh table"
+  expect slot_counts(tab) == "1 word, 0 markers, 7 empty"
+  tab.click("Previous step")
+  expect meter_name(tab) == "" and slot_counts(tab) == "1 word, 4 markers, 3 empty"
+  tab.type("Step", "5")
+  expect headline(tab) == "Every word has moved" and meter_name(tab) == ""
 }
 
 test "the setting can be turned off in the middle of a rebuild" {

@@ -50,12 +50,12 @@ pub fn Picture.cells_near(self, heights: [Int], reach: Int) -> List<Cell> {
 
 pub fn Picture.new(scene: Scene, is_chained: Bool, columns: Int) -> Picture {
   var picture = Picture { is_chained, is_moving: scene.old_board is not none, columns }
-  if scene.old_board is some(source) {
+  if scene.old_board is some(source) and scene.board_name() is some(name) {
     // A table's id is its size, which in a rebuild isn't enough to tell the two apart.
-    is_rebuild = source.slot_count == scene.board.slot_count
+    id_prefix = if scene.is_rebuild() { "old " } else { "" }
     picture.add_caption("Old table", source)
-    _ = picture.add_board(source, is_old: true, id_prefix: if is_rebuild { "old " } else { "" })
-    picture.add_caption(if is_rebuild { "Fresh table" } else { "New table" }, scene.board)
+    _ = picture.add_board(source, is_old: true, id_prefix: id_prefix)
+    picture.add_caption(name, scene.board)
   }
 
   tops = picture.add_board(scene.board)

@@ -68,6 +68,14 @@ pub fn scene_after(turn: Turn, done: Int) -> Scene {
   scene
 }
 
+pub fn Scene.is_rebuild(self) -> Bool { @old_board?.slot_count == @board.slot_count }
+
+// The table only needs a name while the old one is drawn too.
+pub fn Scene.board_name(self) -> Text? {
+  if @old_board is none { return none }
+  if @is_rebuild() { "Fresh table" } else { "New table" }
+}
+
 // A word is still stored while it's displaced, or waiting in the old table.
 pub fn Scene.word_count(self) -> Int {
   @board.entries.size + (@old_board?.entries.size else 0) + Int(@hand?.is_displaced else false)

@@ -1,4 +1,9 @@
 .fullness { display: grid; gap: 0.3rem; color: var(--board-muted); font-size: 0.8rem; line-height: 1.2; }
+
+/* The name goes beside the rest, so that the buttons below stay still when it appears. */
+.fullness:has(strong) { position: relative; padding-inline-start: 2.8rem; }
+.fullness strong { position: absolute; align-self: center; width: min-content; color: var(--board-accent); }
+
 .fullness b { color: white; }
 .fullness ul { display: flex; gap: 0.8rem; margin: 0; padding: 0; list-style: none; }
 .fullness li { display: flex; align-items: center; gap: 0.3rem; margin: 0; }

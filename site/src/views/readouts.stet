@@ -11,6 +11,7 @@ pub view Fullness() {
   live limit = session.open_plan.limit
 
   <div class="fullness">
+    if session.shown_scene.board_name() is some(name) { <strong>{name}</strong> }
     <p>
       <b>"{@words} in {@slot_count} slots"</b>
       " · {percent(@words, @slot_count)} full · grows past {capacity(@slot_count, @limit)}"
