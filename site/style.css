@@ -52,6 +52,7 @@ h1, h2, p { margin: 0; }
 }
 
 .comparison { grid-column: 1 / -1; }
+.comparison > header { column-gap: 1rem; }
 
 .panel {
   display: grid;

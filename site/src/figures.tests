@@ -135,6 +135,17 @@ test "the page fits a phone, even with the longest word" {
     and not tab.overflows_horizontally(css("#board"))
 }
 
+test "on a phone, the comparison's heading keeps apart from its operation" {
+  sequence = "add,a,i,q,y;remove,a,i,q;add,e;remove,e;find,y"
+  tab = open_tab("/?table=linear&slots=8&limit=75&do={sequence}&at=9")
+  for width in 360..=440 by 10 {
+    tab.resize(width, 800)
+    heading = tab.bounding_box(css("h2", text: "All three, side by side"))
+    label = tab.bounding_box(css("p", text: "After operation 9, remove e"))
+    expect label.x >= heading.x + heading.width + 12.0 or label.y >= heading.y + heading.height
+  }
+}
+
 test "a displaced word is carried above the slot that's probed, and still counts as stored" {
   tab = open_empty()
   tab.click("Robin Hood")
