@@ -57,8 +57,24 @@ pub fn HashTable.find(self, word: Str, edit steps: List<Step>) -> Bool {
 
 // The size that a table reaches if it doubles just until this many words are within the limit.
 pub spec fn slots_needed(word_count: Int, slot_count: Int, limit: LimitPercent) -> Int {
+  decreases max(word_count * 10 - slot_count, 0)
+  claim if slot_count >= 1 and word_count * 100 > limit * slot_count { result > slot_count }
+
   if slot_count < 1 or word_count * 100 <= limit * slot_count { return slot_count }
   slots_needed(word_count, 2 * slot_count, limit)
+}
+
+// A table that's within its limit needs one doubling at most for another word, except that a first
+// word takes four slots to 16 at a limit under 13%.
+pub proof fn seldom_doubles_twice(word_count: Size, slot_count: Size, limit: LimitPercent) {
+  require slot_count >= 4 and word_count * 100 <= limit * slot_count
+
+  spec needed = slots_needed(word_count + 1, slot_count, limit)
+  claim if word_count == 0 and slot_count == 4 and limit < 13 {
+    needed == 16
+  } else {
+    needed == slot_count or needed == 2 * slot_count
+  }
 }
 
 // Returns false if the word was already there.
@@ -89,6 +105,17 @@ pub fn HashTable.add(edit self, word: Str, edit steps: List<Step>) -> Bool {
 
   // Under 13%, a first word doesn't fit in 8 slots, so a table of 4 has to double twice.
   while @word_count >= capacity(@slots.slot_count(), @limit) {
+    invariant slots_needed(@word_count + 1, @slots.slot_count(), @limit) == needed
+    invariant identical(@slots, old @slots) or (would_pass and @slots.marker_count() == 0)
+    invariant @slots.strategy() == old @slots.strategy() and @slots.word_count() == @word_count
+    invariant every other: Text { @slots.copies(other) == (old @slots).copies(other) }
+    invariant rebuilds_in(steps) == rebuilds_in(old steps)
+    invariant if @word_count < @slots.slot_count() {
+      search is :opening(spot) and @slots.is_opening(word, spot)
+    }
+
+    decreases max((@word_count + 1) * 10 - @slots.slot_count(), 0)
+
     steps.push(:grow(2 * @slots.slot_count()))
     @slots = moved_to(2 * @slots.slot_count(), @slots, edit steps)
     search = @slots.search(word, edit steps)

@@ -34,11 +34,9 @@ spec fn is_insertion(turn: Turn) -> Bool {
 
 spec fn slots_needed_after(turn: Turn, limit: LimitPercent) -> Int {
   size = turn.start.slots.slot_count()
-  if is_insertion(turn) {
-    slots_needed(turn.start.slots.word_count() + 1, size, limit)
-  } else {
-    size
-  }
+  words = turn.start.slots.word_count() + 1
+  would_pass = words * 100 > limit * size
+  if is_insertion(turn) and would_pass { slots_needed(words, size, limit) } else { size }
 }
 
 // Without a rebuild, the operation would leave more markers than empty slots. Growing leaves none.
@@ -77,6 +75,12 @@ pub fn Run.new(plan: Plan, strategy: Strategy) -> Run {
   // The table doubles while an insertion would pass the chosen limit, and else keeps its size.
   claim every index, turn in result.turns {
     result.table_after(index + 1).slots.slot_count() == slots_needed_after(turn, plan.limit)
+  }
+
+  // No table is past the chosen limit, even one that began with no room for a word.
+  claim every done in 0..=plan.operations.size {
+    slots = result.table_after(done).slots
+    slots.word_count() * 100 <= plan.limit * slots.slot_count()
   }
 
   // With rebuilding on, markers never outnumber empty slots after an operation.
