@@ -46,7 +46,8 @@ also say that it runs the operations in order, with the given strategy and setti
 2. **Deleting a word never hides another.** Whether an operation finds its word depends only on the
    adds and removes of that same word.
 3. **The table grows only when an insertion would pass the fullness limit.** Then it always does, to
-   twice the size, and again if the insertion would still pass it. So it's never past the limit.
+   twice the size, and again if the insertion would still pass it. So it's never past the limit. Only
+   a first word in 4 slots, at a limit under 13%, takes a second doubling.
 4. **With rebuilding on, markers never outnumber empty slots after an operation.** The table is
    rebuilt, once, just when they otherwise would, and never with the setting off.
 5. **A rebuild never changes the table's size or which words are stored.** It leaves no marker.
@@ -79,10 +80,13 @@ in a find and whether there's a rebuild are proved.
 |-|-|
 | The playback | At every step, each stored word is seen exactly once, including the operation's own. Each step agrees with the scene, the probes go on from home one at a time, the right word's home is labeled, and the last scene is the real table. |
 | The layout | The table is read back from where the words are drawn, and no two share a place. |
+| Large tables | The search stays in view, on a phone too, and slots are drawn wherever the table is scrolled to. |
+| That limits of 25% and more run as they did when that was the lowest | One sequence's tables, probes, moves and numbers of steps, as they were recorded then at each such limit and first size. |
+| That each doubling has its own steps | Examples, and the playback's tests. |
 | The Python | The text that's shown is run, with the setting on and off. After every operation it has the page's answer, size and slots. It rebuilds when the page does, and it grows when the page does at every limit and first size. The lines that light up are read back for a few steps. Otherwise it's only tested that some do. |
 | A chain's order after a removal, Robin Hood's shifts, the order of moves in growing and rebuilding, and that growing drops the markers | Examples, and agreement with the Python. |
 | Reading words, text and links | Examples, and every ASCII character in a word. |
-| The narration, the meter's counts, the other probe counts, and the words that collide | Examples and generated inputs. |
+| The narration, the meter's name and counts, the other probe counts, and the words that collide | Examples and generated inputs. |
 | Keeping a sequence | A reload, Undo and Redo after each kind of change, and Back after each that replaces it. |
 | That the controls reach `Run.new`, and that the views show its results | Page tests, with answers worked out by hand. |
 
@@ -133,6 +137,8 @@ hand, panics and isn't drawn.
 - The hash is `h × 31 + code` over a word's characters, in 32 bits. Case matters.
 - So that they can be drawn, a word has up to 12 characters (letters, digits, `-`, `_` and
   apostrophes), and a sequence up to 100 operations. The limit runs from 10% to 100%.
+- A table can reach 1,920 slots. So that it steps promptly, slots that are far from both the view and
+  the search aren't drawn, and the browser's own Find doesn't see their numbers. Every word is drawn.
 - A link can give any limit in that range, and any first size from 4 to 16. The slider then sits at the
   nearest 5%. A link that can't be read opens the first lesson, and stays in the address until
   something changes.
