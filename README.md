@@ -52,27 +52,30 @@ also say that it runs the operations in order, with the given strategy and setti
    rebuilt, once, just when they otherwise would, and never with the setting off.
 5. **A rebuild never changes the table's size or which words are stored.** It leaves no marker.
 
-These things that the page teaches are proved too. The first three also hold of each word's move to a
-larger or a fresh table.
+These things that the page teaches are proved too.
 
 - In linear probing, a new word takes the first slot from its home that has no word, and so reuses the
-  first marker that it passed. No other slot changes, unless a rebuild follows.
+  first marker that it passed. No other slot changes.
 - In a Robin Hood insertion, a word loses its slot only to one that's farther from home there. So on a
   tie it stays.
 - A chained word joins the end of its home's chain.
-- Each entry that a table lists is at the spot that it names. Its distance is the number of slots from
-  its home, round the end if need be, or the number of links before it.
+- Each word's place and distance are reported correctly. Its distance is the number of slots from its
+  home, round the end if need be, or the number of links before it in its chain.
 - Finding a stored word takes one probe more than its distance.
 - Looking for a word that isn't stored takes just the probes that Miss counts for its home, and Miss
   is their average over the slots, to the nearest hundredth.
 - A word's home is its hash, as defined below, modulo the number of slots.
 
-It's also proved that running a sequence never panics or loops forever, and that the histogram's bars
-count each entry that they're given once.
+It's also proved that working out a sequence's tables never panics or loops forever, and that the
+histogram counts each word that it's given once.
 
-**Where the proofs stop.** They end at the tables and answers that `Run.new` returns. That code also
-writes down its steps, which the page plays back, and of those only the last, the number of probes
-in a find and whether there's a rebuild are proved.
+**Where the proofs stop.**
+
+- They're about how each operation ends. Of the steps on the way, they cover only the number of probes
+  in a Find, and whether there's a rebuild. They say nothing of what's drawn.
+- The three rules on where a new word goes are proved for an add that neither grows nor rebuilds the
+  table, and for a single word's move to another table. Where each word ends up after growing or
+  rebuilding, including the new one, is only tested.
 
 **The rest is only tested:**
 
@@ -86,7 +89,7 @@ in a find and whether there's a rebuild are proved.
 | The Python | The text that's shown is run, with the setting on and off. After every operation it has the page's answer, size and slots. It rebuilds when the page does, and it grows when the page does at every limit and first size. The lines that light up are read back for a few steps. Otherwise it's only tested that some do. |
 | A chain's order after a removal, Robin Hood's shifts, the order of moves in growing and rebuilding, and that growing drops the markers | Examples, and agreement with the Python. |
 | Reading words, text and links | Examples, and every ASCII character in a word. |
-| The narration, the meter's name and counts, the other probe counts, and the words that collide | Examples and generated inputs. |
+| The narration, the meter's name and counts, Average and Farthest, the probes of an add or a remove, and the words that collide | Examples and generated inputs. |
 | Keeping a sequence | A reload, Undo and Redo after each kind of change, and Back after each that replaces it. |
 | That the controls reach `Run.new`, and that the views show its results | Page tests, with answers worked out by hand. |
 
