@@ -1,7 +1,7 @@
 // Nothing that a person has made is lost, whichever change they made last.
 import test_tabs { BrowserTab, css, open_tab, wait }
 import ./app
-import ./reading { enter }
+import ./reading { enter, listed_words, open_empty }
 
 with test_tabs
 
@@ -106,4 +106,20 @@ test "Back and Forward pass through each sequence that was replaced, even after 
     tab.forward()
     expect place_shown(tab) == shown
   }
+}
+
+test "one's own sequence outlasts Back, Undo and a reload" {
+  tab = open_empty()
+  enter(tab, "Add", "x y z")
+  if each(true, false) {
+    tab.click("Markers")
+    tab.back()
+  } else {
+    tab.back()
+    tab.forward()
+  }
+
+  if tab.is_enabled("Undo") { tab.click("Undo") }
+  tab.reload()
+  expect listed_words(tab) == "x y z"
 }
