@@ -1,4 +1,5 @@
 // Nothing that a person has made is lost, whichever change they made last.
+import random
 import test_tabs { BrowserTab, css, open_tab, wait }
 import ./app
 import ./reading { enter, listed_words, open_empty }
@@ -122,4 +123,63 @@ test "one's own sequence outlasts Back, Undo and a reload" {
   if tab.is_enabled("Undo") { tab.click("Undo") }
   tab.reload()
   expect listed_words(tab) == "x y z"
+}
+
+// A tab, and where it is in the browser's history, which the page can't be asked.
+type Traveler { tab: BrowserTab, behind: Int = 0, ahead: Int = 0 }
+
+fn Traveler.go_back(edit self) {
+  @tab.back()
+  (@behind, @ahead) = (@behind - 1, @ahead + 1)
+}
+
+fn Traveler.go_forward(edit self) {
+  @tab.forward()
+  (@behind, @ahead) = (@behind + 1, @ahead - 1)
+}
+
+// A button that replaces the sequence begins a new entry.
+fn Traveler.press(edit self, button: Str) {
+  if @tab.is_disabled(button) { return }
+  earlier = listed_words(@tab)
+  @tab.click(button)
+  if button is "Markers" | "Clear" and listed_words(@tab) != earlier {
+    (@behind, @ahead) = (@behind + 1, 0)
+  }
+}
+
+fn Traveler.can_reach(edit self, words: Str) -> Bool {
+  while @behind > 0 { @go_back() }
+  while @ahead > 0 and listed_words(@tab) != words { @go_forward() }
+  listed_words(@tab) == words
+}
+
+test "whatever Back or Forward came to is in reach after any Undos and Redos, and a reload" {
+  set_time_limit(3m)
+  var rng = random.new(each(0..4)), traveler = Traveler { tab: open_tab("/") }
+  tab = traveler.tab
+  traveler.press("Clear")
+  for round in 0..4 {
+    for change in 0..rng.between(2, 5) {
+      button = ["Add", "Add", "Markers", "Clear", "Undo"][rng.below(5)]
+      if button == "Add" { tab.type("Try your own words", "w{round}{change}") }
+      traveler.press(button)
+    }
+
+    for _ in 0..rng.between(1, 3) {
+      if traveler.behind == 0 or (traveler.ahead > 0 and rng.chance(0.5)) {
+        traveler.go_forward()
+      } else {
+        traveler.go_back()
+      }
+    }
+
+    came_to = listed_words(tab)
+    for _ in 0..rng.between(1, 3) {
+      traveler.press(if rng.chance(0.7) { "Undo" } else { "Redo" })
+    }
+
+    tab.reload()
+    expect traveler.can_reach(came_to)
+  }
 }
