@@ -31,8 +31,9 @@ No other add needs two. The other choices were to go straight to 16, or to refus
 - Below the table are a histogram of distances from home, the current step in Python, and the three
   strategies' figures side by side. A word's color and its "+2" give its distance too.
 - The address holds the sequence and the settings, so they outlast a reload, and can be shared.
-- **Undo** and **Redo** last until a reload. The browser's Back returns to a sequence that a lesson,
-  Edit or Clear replaced, even after one.
+- The browser's Back returns to a sequence that a lesson, Edit or Clear replaced, even after a reload.
+- **Undo** and **Redo** last until a reload, or the browser's Back or Forward. Just after one of those
+  they have nothing to take back, so they never wipe out the sequence that you came to.
 
 ## The rules, and what's proved
 
@@ -90,7 +91,7 @@ histogram counts each word that it's given once.
 | A chain's order after a removal, Robin Hood's shifts, the order of moves in growing and rebuilding, and that growing drops the markers | Examples, and agreement with the Python. |
 | Reading words, text and links | Examples, and every ASCII character in a word. |
 | The narration, the meter's name and counts, Average and Farthest, the probes of an add or a remove, and the words that collide | Examples and generated inputs. |
-| Keeping a sequence | A reload, Undo and Redo after each kind of change, and Back after each that replaces it. |
+| Keeping a sequence | A reload, Undo and Redo after each kind of change, Back after each that replaces it, and random walks that mix Back and Forward with Undo and Redo. |
 | That the controls reach `Run.new`, and that the views show its results | Page tests, with answers worked out by hand. |
 
 The playback and the Python are tried on the plans in [plans.stet](site/src/rules/plans.stet). Those

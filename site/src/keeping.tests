@@ -110,6 +110,7 @@ test "Back and Forward pass through each sequence that was replaced, even after 
 }
 
 test "one's own sequence outlasts Back, Undo and a reload" {
+  set_time_limit(2m)
   tab = open_empty()
   enter(tab, "Add", "x y z")
   if each(true, false) {
@@ -123,6 +124,22 @@ test "one's own sequence outlasts Back, Undo and a reload" {
   if tab.is_enabled("Undo") { tab.click("Undo") }
   tab.reload()
   expect listed_words(tab) == "x y z"
+}
+
+test "after Back or Forward, Undo takes back only what has been done since" {
+  set_time_limit(2m)
+  tab = open_own_words()
+  tab.click("Markers")
+
+  // After this Undo, both entries of the browser's history have the same address.
+  if each(true, false) { tab.click("Undo") }
+  tab.back()
+  if each(true, false) { tab.forward() }
+  expect tab.is_disabled("Undo") and tab.is_disabled("Redo")
+  came_to = place_shown(tab)
+  make(tab, :add)
+  tab.click("Undo")
+  expect place_shown(tab) == came_to and tab.is_disabled("Undo") and tab.is_enabled("Redo")
 }
 
 // A tab, and where it is in the browser's history, which the page can't be asked.

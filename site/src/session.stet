@@ -73,7 +73,16 @@ task keep_address {
 task follow_back_and_forward {
   restart on router.url
 
-  if router.arrival is :back_forward { switch_to(address.place_to_open()) }
+  if router.arrival is :back_forward { go_to(address.place_to_open()) }
+}
+
+// Undo and Redo write over the present entry of the browser's history, so they only take back what
+// was done since coming to it. The next entry may have the same address, or be on another site.
+task forget_changes_on_leaving {
+  loop {
+    await Window.wait_for(["popstate", "pagehide"])
+    @history.clear()
+  }
 }
 
 pub fn save_address() { address.write_place(current_place()) }
@@ -177,12 +186,11 @@ pub fn replace_operations(operations: List<Operation>) {
 
 // Undo doesn't outlast a reload, so a plan that's replaced is left in the browser's history too.
 pub fn open(place: Bookmark) {
-  if place.saved_plan != @open_plan { address.step_to(place) }
-  switch_to(place)
-}
+  if place.saved_plan != @open_plan {
+    address.step_to(place)
+    remember()
+  }
 
-fn switch_to(place: Bookmark) {
-  if place.saved_plan != @open_plan { remember() }
   go_to(place)
 }
 
