@@ -1,7 +1,7 @@
 // What someone who has only a keyboard can do.
 import test_tabs { becomes_true, css, open_tab }
 import ./app
-import ./reading { listed_words, open_empty }
+import ./reading { headline, listed_words, open_empty, strategy_shown }
 
 with test_tabs
 
@@ -84,4 +84,15 @@ test "wherever Tab stops, P plays, and a box that scrolls sideways keeps the arr
   }
 
   expect wide_boxes > 0
+}
+
+test "after a click on a tab, Shift with an arrow takes a whole operation" {
+  tab = open_tab("/")
+  tab.click("Robin Hood")
+  tab.press("shift+right")
+  expect headline(tab) == "Added “lamb”" and strategy_shown(tab) == "Robin Hood"
+  tab.press("shift+left")
+  expect headline(tab) == "Hash “lamb”" and strategy_shown(tab) == "Robin Hood"
+  tab.press("left")
+  expect strategy_shown(tab) == "Linear probing"
 }

@@ -27,3 +27,5 @@ pub fn slot_counts(tab: BrowserTab) -> Text { tab.texts(css(".fullness li")).joi
 pub fn meter_name(tab: BrowserTab) -> Text { tab.texts(css(".fullness strong")).join("") }
 
 pub fn listed_words(tab: BrowserTab) -> Text { tab.texts(css(".operand")).join(" ") }
+
+pub fn strategy_shown(tab: BrowserTab) -> Text { tab.texts(css("[aria-selected=true]")).join("") }
