@@ -96,3 +96,22 @@ test "after a click on a tab, Shift with an arrow takes a whole operation" {
   tab.press("left")
   expect strategy_shown(tab) == "Linear probing"
 }
+
+test "wherever Tab stops, Shift with an arrow takes a whole operation, and changes nothing else" {
+  set_time_limit(3m)
+  tab = open_tab("/?table=linear&slots=8&limit=75&do=add,cat,pig,ant&at=2")
+  tab.resize(each(360, 1061), 800)
+  address = tab.address()
+  tab.focus("Collisions")
+  loop {
+    if not tab.is_focused("Try your own words") {
+      tab.press("shift+right")
+      expect headline(tab) == "Added “pig”"
+      tab.press("shift+left")
+      expect headline(tab) == "Hash “pig”" and tab.address() == address
+    }
+
+    if tab.is_focused(css(".data-table")) or tab.count(css(":focus")) == 0 { break }
+    tab.press("tab")
+  }
+}
