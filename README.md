@@ -23,7 +23,7 @@ No other add needs two. The other choices were to go straight to 16, or to refus
   **Edit** takes a whole sequence as text, such as `add cat dog` and then `remove cat`. Once it has
   changes, Esc doesn't close it, but lets Tab leave the field.
 - ← and → take a step, or with Shift a whole operation. P plays and pauses. The tabs, the limit's
-  slider, the Python and the comparison keep the plain arrows while they have the focus.
+  slider, the Python and the comparison keep only the plain arrows while they have the focus.
 - The tabs show the same operation in each kind of table. Changing the fullness limit, the first
   size or **Rebuild to clear markers** runs the whole sequence again.
 - **Find words that collide** offers three that share a home with the last word in the field, or

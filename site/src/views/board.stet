@@ -1,10 +1,11 @@
 // The dark panel that has the table and all that explains the current step.
+import browser
 import widgets/tabs
 import ../rules/slots { Strategy }
 import ../session
 import ./readouts { Fullness, HashStrip, Narration }
 import ./stage { Stage }
-import ./transport { Transport }
+import ./transport { Control, Transport, press }
 
 pub view BoardPanel() {
   <section
@@ -13,7 +14,7 @@ pub view BoardPanel() {
     aria-label="The table"
     style.--glide="{session.speed.glide_ms}ms"
   >
-    <header>
+    <header on.mount={element.on_keydown(key => skip_on_shift_arrow(key), capture: true)}>
       <tabs.Tabs
         id="strategy"
         aria-label="Strategy"
@@ -35,4 +36,18 @@ pub view BoardPanel() {
       <Stage shown={session.shown_scene} is_chained={session.strategy is :chaining}/>
     </tabs.Panel>
   </section>
+}
+
+// The tabs take an arrow even with Shift held, so this has to hear it before they do.
+fn skip_on_shift_arrow(key: KeyboardEvent) {
+  if not key.shift_key or key.alt_key or key.ctrl_key or key.meta_key { return }
+  control: Control = match key.key {
+    "ArrowLeft" => :skip_back
+    "ArrowRight" => :skip_forward
+    else => return
+  }
+
+  key.stop_propagation()
+  key.prevent_default()
+  press(control)
 }
