@@ -24,6 +24,8 @@ No other add needs two. The other choices were to go straight to 16, or to refus
   changes, Esc doesn't close it, but lets Tab leave the field.
 - ← and → take a step, or with Shift a whole operation. P plays and pauses. The tabs, the limit's
   slider, the Python and the comparison keep only the plain arrows while they have the focus.
+- The slider by the step's number goes to any step of the operation. It's at least 60 pixels wide on
+  any screen from 320 up.
 - The tabs show the same operation in each kind of table. Changing the fullness limit, the first
   size or **Rebuild to clear markers** runs the whole sequence again.
 - **Find words that collide** offers three that share a home with the last word in the field, or

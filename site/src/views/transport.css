@@ -8,16 +8,23 @@
 }
 
 .scrubber {
+  container-type: inline-size;
   display: flex;
+  flex-wrap: wrap;
   align-items: center;
-  gap: 0.4rem;
+  gap: 0 0.4rem;
   color: var(--board-muted);
   font-size: 0.8rem;
   font-weight: 400;
 }
 
 .scrubber span { flex: none; min-width: 5.2rem; }
-.scrubber input { width: 100%; min-width: 0; max-width: 10rem; accent-color: var(--board-accent); }
+.scrubber input { flex: 1; width: 0; max-width: 10rem; accent-color: var(--board-accent); }
+
+/* The step's number goes above the slider, where it would leave too little room beside it. */
+@container (max-width: 10.5rem) {
+  .scrubber span { width: 100%; line-height: 1.2; }
+}
 
 .buttons { display: flex; justify-content: center; gap: 0.35rem; }
 .icon { border-color: var(--board-line); background: var(--board-cell); }
@@ -30,6 +37,7 @@
 .speeds [aria-pressed="true"] { background: var(--board-line); color: white; }
 
 @media (max-width: 700px) {
-  .transport { grid-template-columns: 1fr auto; column-gap: 0.5rem; padding-inline: 0.75rem; }
+  .transport { grid-template-columns: minmax(0, 1fr) auto; column-gap: 0.5rem; padding-inline: 0.75rem; }
   .buttons { grid-area: 1 / 1 / 2 / 3; }
+  .icon { flex-shrink: 1; min-width: 0; }
 }
