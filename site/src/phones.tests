@@ -52,3 +52,20 @@ test "at any width, each control for the steps is whole and apart, and the slide
     expect not tab.overflows_horizontally(css("html"))
   }
 }
+
+// In linear probing, the 100th word's home is slot 538 of 1,024.
+fn hundredth_add(strategy: Str) -> Text {
+  "/?table={strategy}&slots=16&limit=10&do=add,{numbered_words(100)}&at=100"
+}
+
+test "turning a narrow phone keeps the step's slot in the drawing's box" {
+  set_time_limit(3m)
+  (short, long) = each((320, 568), (344, 690))
+  tab = open_phone(hundredth_add("linear"), short, long)
+  tab.tap("Next step")
+  expect tab.is_visible("Slot 538 is empty") and tab.texts(css(".home .index")) == ["538"]
+  for (width, height) in [(long, short), (short, long)] {
+    tab.resize(width, height)
+    expect is_inside(tab.bounding_box(css(".cell.home")), tab.bounding_box(css(".stage")))
+  }
+}
