@@ -1,4 +1,5 @@
 // What can be seen and reached on a small touch screen.
+import random
 import test_tabs { BoundingBox, BrowserTab, css, open_blank_tab }
 import ./app
 
@@ -67,5 +68,19 @@ test "turning a narrow phone keeps the step's slot in the drawing's box" {
   for (width, height) in [(long, short), (short, long)] {
     tab.resize(width, height)
     expect is_inside(tab.bounding_box(css(".cell.home")), tab.bounding_box(css(".stage")))
+  }
+}
+
+test "the drawing shows the step's place after any change of the window's size" {
+  set_time_limit(3m)
+  var rng = random.new(1)
+  tab = open_phone(hundredth_add(each("chaining", "linear", "robin_hood")), 390, 844)
+  tab.tap("Finish one operation")
+  var width = 390, height = 844
+  for round in 0..15 {
+    if round % 3 != 0 { width = rng.between(320, 1100) }
+    if round % 3 != 1 { height = rng.between(320, 1400) }
+    tab.resize(width, height)
+    expect is_inside(tab.bounding_box(css(".focus")), tab.bounding_box(css(".stage")))
   }
 }
