@@ -30,6 +30,8 @@ No other add needs two. The other choices were to go straight to 16, or to refus
   size or **Rebuild to clear markers** runs the whole sequence again.
 - **Find words that collide** offers three that share a home with the last word in the field, or
   else with the current one. Press it again for others.
+- A drawing that's too tall for its box scrolls to follow the search. It comes back to the step's slot
+  whenever the phone is turned or the window changes size.
 - Below the table are a histogram of distances from home, the current step in Python, and the three
   strategies' figures side by side. A word's color and its "+2" give its distance too.
 - The address holds the sequence and the settings, so they outlast a reload, and can be shared.

@@ -37,7 +37,7 @@ pub view Stage(shown: Scene, is_chained: Bool) {
     else 0
 
   task follow_action {
-    restart on @action_y
+    restart on @action_y, @window_size
 
     await next_draw()
     keep_in_view("stage", F64(@action_y + token_height / 2) / F64(@drawing.height))
