@@ -1,7 +1,8 @@
 // What can be seen and reached on a small touch screen.
 import random
-import test_tabs { BoundingBox, BrowserTab, css, open_blank_tab }
+import test_tabs { BoundingBox, BrowserTab, becomes_true, css, open_blank_tab, wait }
 import ./app
+import ./reading { contents, headline }
 
 with test_tabs
 
@@ -83,4 +84,92 @@ test "the drawing shows the step's place after any change of the window's size" 
     tab.resize(width, height)
     expect is_inside(tab.bounding_box(css(".focus")), tab.bounding_box(css(".stage")))
   }
+}
+
+fn scroll_to_top(tab: BrowserTab, target: Str) {
+  tab.scroll_by(css(".transport"), 0, tab.bounding_box(target).y)
+}
+
+// These parts of the drawing are wholly on the screen, and so are the narration and the buttons.
+fn expect_seen(tab: BrowserTab, parts: [BoundingBox], width: Int, height: Int) {
+  screen = BoundingBox { x: 0.0, y: 0.0, width: F64(width), height: F64(height) }
+  stage = tab.bounding_box(css(".stage"))
+  expect parts.all(part => is_inside(part, screen) and is_inside(part, stage))
+  expect tab.bounding_boxes(css(".narration > *, .buttons")).all(part => is_inside(part, screen))
+}
+
+// The word is in that slot, which is its home, and both can be seen.
+fn expect_landed(tab: BrowserTab, word: Str, slot: Int, width: Int, height: Int) {
+  expect "{contents(tab)},".contains(" {word} in {slot},")
+  expect tab.texts(css(".home .index")) == ["{slot}"]
+  parts = [css(".cell.home"), css(".token", text: word)].map(part => tab.bounding_box(part))
+  expect_seen(tab, parts, width, height)
+}
+
+test "where Add leaves a phone's page, each move to a larger table is on the screen" {
+  set_time_limit(3m)
+  (width, height) = each((360, 740), (390, 664))
+  tab = open_phone("/", width, height)
+  tab.tap(each("Chaining", "Linear probing", "Robin Hood"))
+  tab.tap("Fast")
+  tab.tap("Clear")
+  tab.type("Try your own words", numbered_words(7))
+  tab.tap("Add")
+  expect becomes_true(1m, () => headline(tab) == "Too full")
+  tab.tap("Pause")
+  for number in 1..=6 {
+    tab.tap("Next step")
+    expect headline(tab) == "Move “w{number}”"
+    expect_landed(tab, "w{number}", 9 + number, width, height)
+  }
+
+  tab.tap("Finish one operation")
+  expect_landed(tab, "w7", 0, width, height)
+}
+
+test "each of a hundred words is on a phone's screen when it has been added" {
+  set_time_limit(5m)
+  tab = open_phone("/?table=linear&slots=16&limit=10&do=&at=1", 390, 844)
+  tab.type("Try your own words", numbered_words(100))
+  tab.tap("Add")
+  tab.tap("Pause")
+  for number in 1..=100 {
+    tab.tap("Finish one operation")
+    expect_seen(tab, [tab.bounding_box(css(".token", text: "w{number}"))], 390, 844)
+    if number == 3 { expect_landed(tab, "w3", 28, 390, 844) }
+  }
+
+  expect_landed(tab, "w100", 538, 390, 844)
+}
+
+test "each word of the lesson on growing lands on the smallest screens" {
+  set_time_limit(2m)
+  (width, height) = each((320, 568), (844, 390))
+  tab = open_phone("/", width, height)
+  tab.tap("Growing")
+  scroll_to_top(tab, css("#board"))
+  for (word, slot) in [
+    ("hen", 1), ("duck", 9), ("bee", 2), ("dove", 10), ("owl", 4), ("dog", 12), ("cat", 6),
+  ] {
+    while headline(tab) != "Move “{word}”" and headline(tab) != "Place “{word}”" {
+      tab.tap("Next step")
+    }
+
+    expect_landed(tab, word, slot, width, height)
+  }
+}
+
+test "the comparison stays where it is on a phone's screen while the steps go on" {
+  set_time_limit(2m)
+  tab = open_phone("/", 390, 844)
+  heading = css("h2", text: "All three, side by side")
+  tab.tap("Play")
+  scroll_to_top(tab, heading)
+  top = tab.bounding_box(heading).y
+  while tab.is_visible("Pause") {
+    wait(1500ms)
+    expect (tab.bounding_box(heading).y - top).abs() < 1.0
+  }
+
+  expect top.abs() < 1.0 and headline(tab) == "Added “pig”"
 }
