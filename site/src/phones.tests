@@ -2,7 +2,9 @@
 import random
 import test_tabs { BoundingBox, BrowserTab, becomes_true, css, open_blank_tab, wait }
 import ./app
-import ./reading { contents, headline }
+import ./reading { contents, headline, strategy_shown }
+import ./rules/plan { write_operations }
+import ./rules/plans { varied_plan }
 
 with test_tabs
 
@@ -172,4 +174,68 @@ test "the comparison stays where it is on a phone's screen while the steps go on
   }
 
   expect top.abs() < 1.0 and headline(tab) == "Added “pig”"
+}
+
+fn boxes_of(tab: BrowserTab, selector: Str) -> List<BoundingBox> {
+  if tab.count(css(selector)) == 0 { [] } else { tab.bounding_boxes(css(selector)) }
+}
+
+// What a step is about is ringed, or else is just below the word in hand.
+fn parts_of_step(tab: BrowserTab) -> List<BoundingBox> {
+  (ring, hand) = (boxes_of(tab, ".focus"), boxes_of(tab, ".in-hand"))
+  if strategy_shown(tab) == "Chaining" and not ring.is_empty() { return ring }
+  mark = ring.first() else hand.first() else return []
+  reach = BoundingBox { ..mark, height: mark.height * 1.5 }
+  slots = boxes_of(tab, ".cell > rect").filter(slot => slot.overlaps(reach))
+  expect not slots.is_empty()
+  ring + hand + slots
+}
+
+// However an operation ends, the drawing's whole box is on the screen too.
+fn expect_step_seen(tab: BrowserTab, width: Int, height: Int) {
+  expect_seen(tab, parts_of_step(tab) + [tab.bounding_box(css(".stage"))], width, height)
+}
+
+// These take the most room in the narration and the worked hash. Their homes go by the offset.
+fn widest_word(offset: Int) -> Text {
+  "{"語".repeat(11)}{Char.of(0x8a00 + offset) else panic("that isn't a letter")}"
+}
+
+test "with the widest words, every step can be seen on the least roomy screen of each layout" {
+  set_time_limit(5m)
+  (strategy, width, height) = each(
+    ("chaining", 320, 568),
+    ("chaining", 844, 390),
+    ("linear", 320, 568),
+    ("linear", 699, 568),
+    ("robin_hood", 320, 568),
+    ("robin_hood", 701, 568),
+    ("robin_hood", 844, 390),
+  )
+  words = [0, 1, 32, 64, 96].map(offset => widest_word(offset))
+  sequence = "add,{words.join(",")};remove,{words[0]},{widest_word(128)}"
+  tab = open_phone("/?table={strategy}&slots=16&limit=25&do={sequence}&at=3", width, height)
+  scroll_to_top(tab, css("#board"))
+  while tab.is_enabled("Next step") {
+    tab.press("right")
+    expect_step_seen(tab, width, height)
+  }
+}
+
+test "where Add leaves the page, the steps of any sequence can be seen on any screen" {
+  set_time_limit(5m)
+  seed = each(0..9)
+  var rng = random.new(seed)
+  (width, height) = (rng.between(320, [420, 700, 1400][seed / 3]), rng.between(568, 900))
+  drawn = varied_plan(seed, length: 30)
+  settings = "table={["chaining", "linear", "robin_hood"][seed % 3]}&slots={drawn.slot_count}"
+  sequence = write_operations(drawn.operations, separator: ";")
+  tab = open_phone("/?{settings}&limit={drawn.limit}&do={sequence}&at=1", width, height)
+  tab.type("Try your own words", "cat")
+  tab.tap("Add")
+  tab.tap("Pause")
+  for _ in 0..25 {
+    expect_step_seen(tab, width, height)
+    tab.press(if rng.chance(0.4) { "shift+left" } else { "left" })
+  }
 }
