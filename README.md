@@ -30,8 +30,13 @@ No other add needs two. The other choices were to go straight to 16, or to refus
   size or **Rebuild to clear markers** runs the whole sequence again.
 - **Find words that collide** offers three that share a home with the last word in the field, or
   else with the current one. Press it again for others.
-- A drawing that's too tall for its box scrolls to follow the search. It comes back to the step's slot
-  whenever the phone is turned or the window changes size.
+- **Add**, **Find** and **Remove** bring the table's panel to the top of the screen, unless a large
+  window has room for it where it is. With the panel there, each step's slot and its word are wholly on
+  the screen, and so are the narration and the step buttons. In chaining, that's the link that the step
+  is about. This holds on any screen of at least 320 × 568, and on a phone held sideways at 844 × 390.
+- A drawing that's too tall for its box scrolls to follow the search. If you scroll it away, it comes
+  back when the search moves up or down, or the drawing, its box or the window changes size, as when a
+  phone is turned. A step never scrolls the page, so you can read the Python or the comparison in peace.
 - Below the table are a histogram of distances from home, the current step in Python, and the three
   strategies' figures side by side. A word's color and its "+2" give its distance too.
 - The address holds the sequence and the settings, so they outlast a reload, and can be shared.
@@ -88,7 +93,8 @@ histogram counts each word that it's given once.
 |-|-|
 | The playback | At every step, each stored word is seen exactly once, including the operation's own. Each step agrees with the scene, the probes go on from home one at a time, the right word's home is labeled, and the last scene is the real table. |
 | The layout | The table is read back from where the words are drawn, and no two share a place. |
-| Large tables | The search stays in view, on a phone too, and slots are drawn wherever the table is scrolled to. |
+| Large tables | The search stays in view, even when the window changes size, and slots are drawn wherever the table is scrolled to. |
+| Small screens | Each step's slot and word are measured against the screen, with the widest words on the least roomy screens, and with random sequences on random ones. The step controls are measured at 15 widths. Phones are emulated, and no real one has been tried. |
 | That limits of 25% and more run as they did when that was the lowest | One sequence's tables, probes, moves and numbers of steps, as they were recorded then at each such limit and first size. |
 | That each doubling has its own steps | Examples, and the playback's tests. |
 | The Python | The text that's shown is run, with the setting on and off. After every operation it has the page's answer, size and slots. It rebuilds when the page does, and it grows when the page does at every limit and first size. The lines that light up are read back for a few steps. Otherwise it's only tested that some do. |

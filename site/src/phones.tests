@@ -198,7 +198,7 @@ fn expect_step_seen(tab: BrowserTab, width: Int, height: Int) {
 
 // These take the most room in the narration and the worked hash. Their homes go by the offset.
 fn widest_word(offset: Int) -> Text {
-  "{"語".repeat(11)}{Char.of(0x8a00 + offset) else panic("that isn't a letter")}"
+  "{"Ⱳ".repeat(11)}{Char.of(0x8a00 + offset) else panic("that isn't a letter")}"
 }
 
 test "with the widest words, every step can be seen on the least roomy screen of each layout" {
@@ -238,4 +238,16 @@ test "where Add leaves the page, the steps of any sequence can be seen on any sc
     expect_step_seen(tab, width, height)
     tab.press(if rng.chance(0.4) { "shift+left" } else { "left" })
   }
+}
+
+test "a large window isn't scrolled by Add, and has the tallest drawing on the screen" {
+  set_time_limit(2m)
+  tab = open_blank_tab()
+  tab.resize(1200, 752)
+  tab.visit("/?table=linear&slots=16&limit=10&do=add,{numbered_words(20)}&at=1")
+  top = tab.bounding_box(css("h1")).y
+  tab.type("Try your own words", widest_word(0))
+  tab.click("Add")
+  expect tab.bounding_box(css("h1")).y == top
+  expect_step_seen(tab, 1200, 752)
 }

@@ -11,6 +11,9 @@ pub const link_pitch = 48
 const margin = 16
 const caption_height = 26
 
+// A word's ring and its distance reach about this far below it.
+const overhang = 10
+
 // The word in hand travels in a lane above each row. None is in hand while there are two tables.
 const lane_height = 46
 
@@ -21,6 +24,9 @@ pub data Cell { key id: Text, board_id: Text, slot: Int, at: Point, is_old: Bool
 
 // A word. It keeps its id as it moves, which lets it glide. One that's in hand has no distance.
 pub data Token { key id: Text, word: Text, at: Point, distance: Int?, is_old: Bool = false }
+
+// A strip across the drawing, between two heights.
+pub data Band { top: Int, bottom: Int }
 
 pub data Caption { key text: Text, y: Int }
 
@@ -35,6 +41,8 @@ pub data Picture {
   tokens: List<Token> = [],
   trail: List<Point> = [],
   focus: Point? = none,
+  // What has to be in view for the step to be followed. Its foot matters most.
+  action_band: Band = Band { top: 0, bottom: 0 },
 }
 
 pub fn Picture.width(self) -> Int { @columns * pitch + 2 * margin }
@@ -64,6 +72,7 @@ pub fn Picture.new(scene: Scene, is_chained: Bool, columns: Int) -> Picture {
   if is_chained and not picture.is_moving { picture.height += link_pitch }
   picture.trail = scene.trail.map(spot => picture.point_of(spot, tops))
   picture.focus = scene.focus.map(spot => picture.point_of(spot, tops))
+  if picture.band_of_action(scene, tops) is some(band) { picture.action_band = band }
   if scene.hand is some(hand) {
     // A word that's being looked for may be on the board as well, and then it needs its own id.
     id = if scene.board.entry_of(hand.word) is none { copy hand.word } else { "{hand.word}?" }
@@ -118,6 +127,20 @@ fn Picture.links_in_row(self, board: Board, first: Int) -> Int {
   if not @is_chained { return 0 }
   in_row = board.entries.filter(entry => first <= entry.spot.slot < first + @columns)
   in_row.map(entry => entry.spot.link + 1).max() else 1
+}
+
+// It runs from the lane above the step's slot to the foot of that slot, or of its link. When a
+// removal or a miss is over, only the trail says where it took place. A rebuild leaves just the
+// home.
+fn Picture.band_of_action(self, scene: Scene, tops: [Point]) -> Band? {
+  spot = if scene.hand is none { scene.focus else scene.trail.last() } else { scene.focus }
+  slot = try (spot?.slot else scene.hand?.slot else scene.home())
+  foot = match spot {
+    some(at) if @is_chained => @point_of(at, tops).y + token_height
+    else => tops[slot].y + @cell_height()
+  }
+
+  Band { top: tops[slot].y - lane_height, bottom: foot + overhang }
 }
 
 fn Picture.point_of(self, spot: Spot, tops: [Point]) -> Point {

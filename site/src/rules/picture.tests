@@ -64,5 +64,20 @@ fn check_pictures(turn: Turn, is_narrow: Bool) {
     expect Set.of(picture.tokens.map(token => token.at)).size == picture.tokens.size
     expect Set.of(picture.cells.map(cell => cell.id)).size == picture.cells.size
     expect Set.of(picture.captions.map(caption => caption.text)).size == picture.captions.size
+    if scene.focus is not none or scene.hand is not none { check_band(picture) }
   }
+}
+
+// The band to keep in view has the ringed place, the word in hand, and the slot that they're at.
+fn check_band(picture: Picture) {
+  band = picture.action_band
+  hand = picture.tokens.first_where(token => token.distance is none)?.at
+  for at in [picture.focus, hand].filter_map(point => point) {
+    expect band.top <= at.y and at.y + token_height <= band.bottom
+  }
+
+  in_band =
+    picture.cells.filter(cell => band.top <= cell.at.y <= band.bottom - picture.cell_height())
+  x = picture.focus?.x else hand?.x
+  expect in_band.any(cell => x == cell.at.x and not cell.is_old)
 }

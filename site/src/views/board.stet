@@ -38,6 +38,16 @@ pub view BoardPanel() {
   </section>
 }
 
+// The panel may grow to the screen's height, so it goes to the top. A large window has room for it
+// below the masthead, unless a touch screen's larger buttons take that room.
+pub fn show_board() {
+  if Window.matches_media("(min-width: 75rem) and (min-height: 47rem) and (pointer: fine)") {
+    Window.scroll_into_view("board")
+  } else {
+    Window.scroll_to("board")
+  }
+}
+
 // The tabs take an arrow even with Shift held, so this has to hear it before they do.
 fn skip_on_shift_arrow(key: KeyboardEvent) {
   if not key.shift_key or key.alt_key or key.ctrl_key or key.meta_key { return }

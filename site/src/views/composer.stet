@@ -2,6 +2,7 @@
 import icons { Icon }
 import ../rules/plan { Mistake, Verb, read_words }
 import ../session
+import ./board { show_board }
 import ./collider { Collider }
 
 pub view Composer() {
@@ -19,7 +20,7 @@ pub view Composer() {
     }
 
     (@problem, @target) = (none, none)
-    Window.scroll_into_view("board")
+    show_board()
     true
   }
 

@@ -78,3 +78,12 @@
   .narration { min-height: 7rem; }
   .narration p { font-size: 0.9rem; }
 }
+
+@media (max-height: 640px) {
+  .narration { min-height: 4.8rem; }
+  .narration h2 { font-size: 1.05rem; }
+  .narration p { font-size: 0.85rem; line-height: 1.3; }
+  .hash-strip b { font-size: 0.85rem; }
+  .hash-strip small, .arrow { font-size: 0.65rem; line-height: 1.2; }
+  .letter { min-width: 1.25rem; padding: 0.1rem; }
+}

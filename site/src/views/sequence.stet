@@ -14,7 +14,8 @@ pub view Sequence() {
     restart on session.turn_index, @operations.size
 
     await next_draw()
-    keep_in_view("operations", (F64(session.turn_index) + 0.5) / F64(max(@operations.size, 1)))
+    middle = (F64(session.turn_index) + 0.5) / F64(max(@operations.size, 1))
+    keep_in_view("operations", middle, middle)
   }
 
   <section class="panel" aria-label="Sequence">

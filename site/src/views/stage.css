@@ -3,7 +3,6 @@
 
   display: grid;
   align-content: safe center;
-  min-height: 11.5rem;
   max-height: var(--room);
   overflow-y: auto;
   scrollbar-width: thin;
@@ -54,4 +53,8 @@ svg {
 
 @media (prefers-reduced-motion: reduce) {
   .cell, .token, .focus { transition: none; }
+}
+
+@media (max-height: 640px) {
+  svg { max-height: max(100svh - 13rem, var(--least-height)); }
 }

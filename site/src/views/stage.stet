@@ -1,4 +1,5 @@
 // The drawing of the table.
+import browser
 import unicode
 import ../rules/picture {
   Cell, Picture, Point, Token, cell_width, link_pitch, pitch, token_height, token_width,
@@ -15,6 +16,9 @@ const spare_height = 400
 pub view Stage(shown: Scene, is_chained: Bool) {
   var window_size = Window.size()
 
+  // On a small screen the box has what the narration leaves, which varies from step to step.
+  var box_height = 0
+
   // The height in the drawing that has been scrolled to.
   var middle_y = 0
 
@@ -28,24 +32,19 @@ pub view Stage(shown: Scene, is_chained: Bool) {
     }
   }
 
-  // When a removal or a miss is over, only the trail says where it took place. A rebuild leaves
-  // just the word's home.
-  live action_y = @drawing.focus?.y
-    else @drawing.tokens.first_where(token => token.distance is none)?.at.y
-    else @drawing.trail.last()?.y
-    else @drawing.cells.first_where(cell => @home == cell.slot)?.at.y
-    else 0
+  live band = @drawing.action_band
 
   task follow_action {
-    restart on @action_y, @window_size
+    restart on @band, @drawing.height, @window_size, @box_height
 
     await next_draw()
-    keep_in_view("stage", F64(@action_y + token_height / 2) / F64(@drawing.height))
+    height = F64(@drawing.height)
+    keep_in_view("stage", F64(@band.top) / height, F64(@band.bottom) / height)
   }
 
   // Thousands of slots take seconds to draw, so those that are far out of view are left out. The
   // ones around the action are ready before the stage scrolls there.
-  live near_cells = @drawing.cells_near([@middle_y, @action_y], @window_size.1 + spare_height)
+  live near_cells = @drawing.cells_near([@middle_y, @band.bottom], @window_size.1 + spare_height)
 
   fn note_scroll() {
     fraction = middle_of_view("stage") else return
@@ -60,7 +59,12 @@ pub view Stage(shown: Scene, is_chained: Bool) {
     note_scroll()
   }
 
-  <div id="stage" class="stage" on.scroll={note_scroll()}>
+  <div
+    id="stage"
+    class="stage"
+    on.mount={ResizeObserver(_ => @box_height = element.client_height).observe(element)}
+    on.scroll={note_scroll()}
+  >
     <svg
       key={@drawing.columns}
       style.--least-height="{@drawing.height * 7 / 10}px"

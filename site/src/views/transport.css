@@ -41,3 +41,7 @@
   .buttons { grid-area: 1 / 1 / 2 / 3; }
   .icon { flex-shrink: 1; min-width: 0; }
 }
+
+@media (max-height: 640px) {
+  .transport { row-gap: 0.2rem; padding-block: 0.3rem; }
+}
