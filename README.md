@@ -9,13 +9,6 @@ been tried only in Chromium.
     stet release        # writes the site to site/dist, to be served at the top of a site
     stet prove --thorough && stet test --thorough --scripts    # needs Chromium and Python 3
 
-## An open question for the owner
-
-**May one add grow the table twice?** With 4 slots and a limit of 10% to 12%, the first word would be
-past the limit even in 8. A single doubling can't keep rule 3 there, so the table grows to 8, looks for
-the word's place, and grows again to 16. Each doubling has its own steps, and the add takes 3 probes.
-No other add needs two. The other choices were to go straight to 16, or to refuse those settings.
-
 ## Using it
 
 - Press **Play**, or choose one of seven **lessons**, each of which answers an interview question.
@@ -143,7 +136,8 @@ hand, panics and isn't drawn.
 - Fullness is words divided by slots, and may equal the limit. Markers don't count, and adding a word
   that's already there never grows the table. It never shrinks.
 - A table begins at its first size, even if the limit leaves it no room for a word. The meter then says
-  "grows past 0". The first add grows it, and the narration says that there's no word to move.
+  "grows past 0". The first add grows it, and the narration says that there's no word to move. If it
+  takes two doublings, each has its own steps.
 - Only linear probing leaves markers. A new word reuses the first that it passed, and growing drops
   them all. If no slot is empty, a search stops after one lap. Robin Hood shifts words back instead,
   and on a tie the word that's in the slot stays.
