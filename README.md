@@ -127,7 +127,8 @@ hand, panics and isn't drawn.
 - "Appears exactly once" is about the table after each operation. During a search, a stored word is
   drawn both in hand and in its slot, and a new word is out of sight while the table grows.
 - Words with different characters are different words, however alike they look, as `don't` and `don’t`
-  are.
+  are. But a word is first put in Unicode's composed form (NFC), so `café` is one word whether its
+  accent is part of the `é` or follows an `e`.
 - While a word that Robin Hood displaced is in hand, the "home" label and the worked hash are its own.
   They stay so for the step that puts it down, which says how far from home it lands.
 
