@@ -79,6 +79,7 @@
   .narration p { font-size: 0.9rem; }
 }
 
+/* On a short screen the drawing needs the room more, so a long remark may push it down. */
 @media (max-height: 640px) {
   .narration { min-height: 4.8rem; }
   .narration h2 { font-size: 1.05rem; }
