@@ -1,5 +1,5 @@
 import test_tabs { BrowserTab, css, open_tab, wait }
-import ./reading { contents, enter, headline, listed_words, open_empty }
+import ./helpers { contents, enter, headline, listed_words, meter, open_empty, strategy_shown }
 
 with test_tabs
 
@@ -22,7 +22,7 @@ test "a lesson brings its question and its strategy, and Undo returns one's own 
   tab.click("Play")
   for _ in 0..2 { tab.click("Rich and poor") }
   wait(5s)
-  expect headline(tab) == "Hash “oat”" and tab.texts(css("[aria-selected=true]")) == ["Robin Hood"]
+  expect headline(tab) == "Hash “oat”" and strategy_shown(tab) == "Robin Hood"
   expect tab.has_text(css(".question"), "What does Robin Hood hashing gain")
   tab.click("Undo")
   expect listed_words(tab) == "cat bee" and tab.count(css(".question")) == 0
@@ -32,9 +32,9 @@ test "stepping carries a word to its home slot, and back out of it" {
   tab = open_at_start()
   expect tab.texts(css(".in-hand .word")) == ["cat"] and tab.texts(css(".home .index")) == ["6"]
   for _ in 0..3 { tab.click("Next step") }
-  expect tab.attribute(css(".stage svg"), "aria-label") == "8 slots: cat in 6"
+  expect contents(tab) == "8 slots: cat in 6"
   tab.click("Previous step")
-  expect tab.attribute(css(".stage svg"), "aria-label") == "8 slots: all empty"
+  expect contents(tab) == "8 slots: all empty"
 }
 
 test "the page shows how a word becomes a slot, and how full the table is" {
@@ -42,8 +42,8 @@ test "the page shows how a word becomes a slot, and how full the table is" {
   expect tab.texts(css(".letter small")) == ["99", "97", "116"]
   expect tab.texts(css(".term b")) == ["98,262", "6"]
   for _ in 0..3 { tab.click("Next step") }
-  expect tab.texts(css(".narration h2")) == ["Place “cat”"]
-  expect tab.texts(css(".fullness p")) == ["1 in 8 slots · 12.5% full · grows past 6"]
+  expect headline(tab) == "Place “cat”"
+  expect meter(tab) == "1 in 8 slots · 12.5% full · grows past 6"
 }
 
 test "Play takes a step at a time, until it's paused or a step is taken by hand" {
@@ -86,7 +86,7 @@ test "the keys step and skip, across operations too" {
 test "an arrow key on the tabs or the slider doesn't take a step as well" {
   tab = open_at_start()
   tab.press_in("Linear probing", "right")
-  expect tab.texts(css("[aria-selected=true]")) == ["Robin Hood"] and tab.is_visible("Step 1 of 5")
+  expect strategy_shown(tab) == "Robin Hood" and tab.is_visible("Step 1 of 5")
   tab.type("Step", "2")
   tab.press_in("Step", "right")
   expect tab.is_visible("Step 4 of 5")

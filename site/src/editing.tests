@@ -1,7 +1,7 @@
 // Typing words, changing the sequence and changing the table's settings.
 import test_tabs { css, role, wait }
 import ./app
-import ./reading { contents, enter, finish, headline, listed_words, open_empty }
+import ./helpers { contents, enter, finish, headline, listed_words, meter, open_empty }
 
 with test_tabs
 
@@ -48,7 +48,7 @@ test "the table grows only for a new word that would pass the limit" {
   tab.click("4 slots")
   tab.type("Fullness limit", "50")
   enter(tab, "Add", "cat dog cat")
-  expect tab.texts(css(".fullness p")) == ["2 in 4 slots · 50% full · grows past 2"]
+  expect meter(tab) == "2 in 4 slots · 50% full · grows past 2"
   enter(tab, "Add", "ant")
   expect contents(tab) == "8 slots: dog in 4, cat in 6, ant in 7"
   tab.type("Fullness limit", "70")

@@ -2,16 +2,14 @@
 // eight slots, the home of "cat", "pig" and "ram" is 6, of "ant" 7, and of "cod" 0.
 import test_tabs { BrowserTab, css, open_tab }
 import ./app
-import ./reading { enter, finish, meter_name, open_empty, slot_counts }
+import ./helpers {
+  column, enter, finish, fits_across, link_to, meter, meter_name, open_empty, slot_counts, text_of,
+}
 
 with test_tabs
 
 fn bars(tab: BrowserTab) -> Text {
   tab.attribute(css(".distances .histogram"), "aria-label") else ""
-}
-
-fn column(tab: BrowserTab, number: Int) -> Text {
-  tab.texts(css(".comparison tbody tr > :nth-child({number})")).join(" ")
 }
 
 test "the histogram counts the words at each distance" {
@@ -78,7 +76,7 @@ test "each step of a move takes one word from the old table, and shows its new h
   expect tab.count(css(".cell.old")) == 8 and tab.count(css(".cell")) == 24
   tab.click("Next step")
   expect tab.texts(css(".token.old .word")) == ["pig"]
-  expect tab.texts(css(".fullness p")) == ["2 in 16 slots · 12.5% full · grows past 4"]
+  expect meter(tab) == "2 in 16 slots · 12.5% full · grows past 4"
   tab.click("Next step")
   expect tab.count(css(".token.old")) == 0 and tab.texts(css(".term b")) == ["110,990", "14"]
 }
@@ -94,8 +92,8 @@ test "each word is drawn once at every step of a move, and the new one waits for
   // A frame has the words in the old table, in the table, and in hand.
   var frames = List<Text>()
   while not tab.is_disabled("Next step") {
-    kinds = [css(".old .word"), css(".token:not(.old, .in-hand) .word"), css(".in-hand .word")]
-    frame = kinds.map(kind => tab.texts(kind).join(" ")).join("|")
+    kinds = [".old .word", ".token:not(.old, .in-hand) .word", ".in-hand .word"]
+    frame = kinds.map(kind => text_of(tab, kind)).join("|")
     if frames.last() != frame { frames.push(frame) }
     tab.click("Next step")
   }
@@ -109,7 +107,7 @@ test "each word is drawn once at every step of a move, and the new one waits for
 test "the meter names the new table just while two are drawn, and the buttons stay still" {
   set_time_limit(2m)
   (strategy, width) = each(("chaining", 360), ("linear", 390), ("robin_hood", 1100))
-  tab = open_tab("/?table={strategy}&slots=16&limit=10&do=add,a,b&at=2")
+  tab = open_tab(link_to("add,a,b", at: 2, strategy: strategy, slots: 16, limit: 10))
   tab.resize(width, 800)
   buttons = tab.bounding_box(css(".transport"))
   for (step, name) in [(1, ""), (2, "New table"), (3, "New table"), (4, "")] {
@@ -131,13 +129,12 @@ test "the page fits a phone, even with the longest word" {
   tab = open_empty()
   tab.resize(360, 740)
   enter(tab, "Add", "hippopotamus")
-  expect not tab.overflows_horizontally(css("html"))
-    and not tab.overflows_horizontally(css("#board"))
+  expect fits_across(tab)
 }
 
 test "on a phone, the comparison's heading keeps apart from its operation" {
   sequence = "add,a,i,q,y;remove,a,i,q;add,e;remove,e;find,y"
-  tab = open_tab("/?table=linear&slots=8&limit=75&do={sequence}&at=9")
+  tab = open_tab(link_to(sequence, at: 9))
   for width in 360..=440 by 10 {
     tab.resize(width, 800)
     heading = tab.bounding_box(css("h2", text: "All three, side by side"))
@@ -170,13 +167,13 @@ test "a marker is drawn where a word was removed, until another word takes the s
 }
 
 test "the home label and the worked hash follow each displaced word, and then the new one again" {
-  tab = open_tab("/?table=robin_hood&slots=8&limit=75&do=add,a,b,c,i&at=4")
+  tab = open_tab(link_to("add,a,b,c,i", at: 4, strategy: "robin_hood"))
 
   // A frame has the word in hand, the slot that's labeled, and the worked hash with its home.
   var frames = List<Text>()
   loop {
-    parts = [css(".in-hand .word"), css(".home .index"), css(".term b")]
-    frame = parts.map(part => tab.texts(part).join(" ")).join("|")
+    parts = [".in-hand .word", ".home .index", ".term b"]
+    frame = parts.map(part => text_of(tab, part)).join("|")
     if frames.last() != frame { frames.push(frame) }
     if tab.is_disabled("Next step") { break }
     tab.click("Next step")
@@ -187,13 +184,13 @@ test "the home label and the worked hash follow each displaced word, and then th
 
 test "in linear probing the meter counts markers and empty slots, apart from the words" {
   sequence = "add,a,b,c,d;remove,a,b,c;add,e,f,g,h;remove,e,f,g;find,x"
-  tab = open_tab("/?table=linear&slots=8&limit=75&do={sequence}&at=5")
+  tab = open_tab(link_to(sequence, at: 5))
   expect slot_counts(tab) == "4 words, 0 markers, 4 empty"
   tab.click("Finish one operation")
   expect slot_counts(tab) == "3 words, 1 marker, 4 empty"
   finish(tab)
   expect slot_counts(tab) == "2 words, 6 markers, 0 empty"
-  expect tab.texts(css(".fullness p")) == ["2 in 8 slots · 25% full · grows past 6"]
+  expect meter(tab) == "2 in 8 slots · 25% full · grows past 6"
   expect tab.attribute(css(".gauge .filled"), "style") == "width: 25%;"
   expect tab.attribute(css(".gauge .hatched"), "style") == "width: 75%;"
   expect tab.is_visible("That took 8 probes.") and column(tab, 8) == "1.25 8.00 1.25"

@@ -1,8 +1,10 @@
 // Nothing that a person has made is lost, whichever change they made last.
 import random
-import test_tabs { BrowserTab, css, open_tab, wait }
+import test_tabs { BrowserTab, open_tab, wait }
 import ./app
-import ./reading { enter, listed_words, open_empty }
+import ./helpers {
+  enter, first_size_shown, limit_shown, link_to, listed_words, open_empty, strategy_shown, text_of,
+}
 
 with test_tabs
 
@@ -41,19 +43,18 @@ fn make(tab: BrowserTab, change: Change) {
 
 // The sequence, its settings, the strategy and the current operation.
 fn place_shown(tab: BrowserTab) -> List<Text> {
-  parts = [
-    ".operation",
-    "output",
-    ".segmented [aria-pressed=true]",
-    "[aria-selected=true]",
-    ".current",
+  [
+    text_of(tab, ".operation"),
+    limit_shown(tab),
+    first_size_shown(tab),
+    "{tab.is_checked("Rebuild to clear markers")}",
+    strategy_shown(tab),
+    text_of(tab, ".current"),
   ]
-  parts.map(part => tab.texts(css(part)).join(" "))
-    + ["{tab.is_checked("Rebuild to clear markers")}"]
 }
 
 fn open_own_words() -> BrowserTab {
-  tab = open_tab("/?table=linear&slots=8&limit=75&do=add,cat,pig&at=2")
+  tab = open_tab(link_to("add,cat,pig", at: 2))
   enter(tab, "Add", "ram")
   wait(1s)
   tab

@@ -1,7 +1,7 @@
 // What someone who has only a keyboard can do.
 import test_tabs { becomes_true, css, open_tab }
 import ./app
-import ./reading { headline, listed_words, open_empty, strategy_shown }
+import ./helpers { headline, link_to, listed_words, open_empty, strategy_shown }
 
 with test_tabs
 
@@ -57,7 +57,7 @@ test "the arrow keys scroll Python that's too wide for its box" {
 
 test "wherever Tab stops, P plays, and a box that scrolls sideways keeps the arrows" {
   set_time_limit(3m)
-  tab = open_tab("/?table=linear&slots=8&limit=75&do=add,cat,pig&at=2")
+  tab = open_tab(link_to("add,cat,pig", at: 2))
 
   // The Python is too wide for the first of these, and the comparison for the second.
   tab.resize(each(360, 1061), 800)
@@ -99,7 +99,7 @@ test "after a click on a tab, Shift with an arrow takes a whole operation" {
 
 test "wherever Tab stops, Shift with an arrow takes a whole operation, and changes nothing else" {
   set_time_limit(3m)
-  tab = open_tab("/?table=linear&slots=8&limit=75&do=add,cat,pig,ant&at=2")
+  tab = open_tab(link_to("add,cat,pig,ant", at: 2))
   tab.resize(each(360, 1061), 800)
   address = tab.address()
   tab.focus("Collisions")

@@ -1,18 +1,12 @@
 // Fullness limits under 25%, in each strategy. The hash of "a" is 97, of "b" 98, and so on.
-import test_tabs { BrowserTab, css, open_tab }
+import test_tabs { css, open_tab }
 import ./app
-import ./reading { contents, enter, finish, headline }
-
-with test_tabs
-
-fn open_link(slot_count: Int, limit: Int) -> BrowserTab {
-  strategy = each("chaining", "linear", "robin_hood")
-  open_tab("/?table={strategy}&slots={slot_count}&limit={limit}&at=1")
+import ./helpers {
+  column, contents, each_strategy_name, enter, finish, headline, limit_shown, link_to, meter,
+  open_copied_link,
 }
 
-fn meter(tab: BrowserTab) -> Text { tab.texts(css(".fullness p")).join("") }
-
-fn limit_shown(tab: BrowserTab) -> Text { tab.texts(css("output")).join("") }
+with test_tabs
 
 test "the slider starts at 75%, and goes down by fives to 10%" {
   tab = open_tab("/")
@@ -23,7 +17,7 @@ test "the slider starts at 75%, and goes down by fives to 10%" {
 }
 
 test "the meter and the table follow the slider to 10%" {
-  tab = open_link(16, 75)
+  tab = open_tab(link_to("", strategy: each_strategy_name(), slots: 16))
   tab.type("Fullness limit", "10")
   enter(tab, "Add", "a")
   expect meter(tab) == "1 in 16 slots · 6.3% full · grows past 1"
@@ -36,12 +30,12 @@ test "the meter and the table follow the slider to 10%" {
 test "a low limit spreads the words out, and is kept by Undo, Redo, a reload, Back and a link" {
   set_time_limit(2m)
   spread_out = "32 slots: a in 1, i in 9, q in 17, y in 25"
-  tab = open_link(8, 75)
+  tab = open_tab(link_to("", strategy: each_strategy_name()))
   enter(tab, "Add", "a i q y")
   expect tab.texts(css(".token .distance")) == ["+1", "+2", "+3"]
   tab.type("Fullness limit", "15")
   expect contents(tab) == spread_out and tab.count(css(".token .distance")) == 0
-  expect tab.texts(css(".comparison tbody tr > :nth-child(8)")) == ["1.13", "1.13", "1.13"]
+  expect column(tab, 8) == "1.13 1.13 1.13"
   tab.click("Undo")
   expect limit_shown(tab) == "75%" and contents(tab).starts_with("8 slots")
   tab.click("Redo")
@@ -53,14 +47,13 @@ test "a low limit spreads the words out, and is kept by Undo, Redo, a reload, Ba
   expect limit_shown(tab) == "75%"
   tab.back()
   expect limit_shown(tab) == "15%"
-  tab.click("Copy link")
-  friend = open_tab("/?{(tab.copied() else "").cut('?').1 else ""}", browser: "friend")
+  friend = open_copied_link(tab)
   finish(friend)
   expect friend.value("Fullness limit") == "15" and contents(friend) == spread_out
 }
 
 test "a table with no room for a word grows at the first add, with no word to move" {
-  tab = open_link(8, 10)
+  tab = open_tab(link_to("", strategy: each_strategy_name(), limit: 10))
   enter(tab, "Find", "a")
   enter(tab, "Remove", "a")
   expect meter(tab) == "0 in 8 slots · 0% full · grows past 0"
@@ -72,7 +65,7 @@ test "a table with no room for a word grows at the first add, with no word to mo
 }
 
 test "each doubling of four slots at 10% is drawn" {
-  tab = open_link(4, 10)
+  tab = open_tab(link_to("", strategy: each_strategy_name(), slots: 4, limit: 10))
   enter(tab, "Add", "a")
   expect contents(tab) == "16 slots: a in 1"
   tab.type("Step", "2")
@@ -83,7 +76,7 @@ test "each doubling of four slots at 10% is drawn" {
 
 test "a link can give a limit that's between the slider's stops" {
   set_time_limit(2m)
-  tab = open_link(16, 13)
+  tab = open_tab(link_to("", strategy: each_strategy_name(), slots: 16, limit: 13))
   expect limit_shown(tab) == "13%" and tab.value("Fullness limit") == "15"
   for (word, size) in [("a", 16), ("b", 16), ("c", 32)] {
     enter(tab, "Add", word)
@@ -95,7 +88,7 @@ test "a link can give a limit that's between the slider's stops" {
 }
 
 test "a link with a limit under 10% can't be read" {
-  tab = open_link(16, 9)
+  tab = open_tab(link_to("", strategy: each_strategy_name(), slots: 16, limit: 9))
   expect tab.is_visible("That link couldn’t be read, so this is the first lesson.")
   expect headline(tab) == "Hash “lamb”" and limit_shown(tab) == "75%"
 }

@@ -1,6 +1,6 @@
 import test_tabs { open_tab, wait }
 import ./app
-import ./reading { contents, enter, headline, listed_words, open_empty }
+import ./helpers { contents, enter, headline, link_to, listed_words, open_copied_link, open_empty }
 
 with test_tabs
 
@@ -10,11 +10,7 @@ test "a copied link opens the same operation, in the same table" {
   tab.click("4 slots")
   tab.type("Fullness limit", "100")
   enter(tab, "Add", "cat ant pig café")
-  tab.click("Copy link")
-  link = tab.copied() else ""
-  expect link.starts_with("http")
-
-  friend = open_tab("/?{link.cut('?').1 else ""}", browser: "friend")
+  friend = open_copied_link(tab)
   expect headline(friend) == "Hash “café”" and friend.value("Fullness limit") == "100"
   expect contents(friend) == "4 slots: ant in 0, cat in 2, pig in 3"
 }
@@ -23,8 +19,7 @@ test "a copied link has rebuilding on if the page does" {
   tab = open_empty()
   is_on = each(false, true)
   if is_on { tab.click("Rebuild to clear markers") }
-  tab.click("Copy link")
-  friend = open_tab("/?{(tab.copied() else "").cut('?').1 else ""}", browser: "friend")
+  friend = open_copied_link(tab)
   expect headline(friend) == "An empty table"
   expect friend.is_checked("Rebuild to clear markers") == is_on
 }
@@ -72,7 +67,7 @@ test "words outlast a reload that comes at once" {
 }
 
 test "one's own words outlast a look at a lesson and a reload" {
-  tab = open_tab("/?table=linear&slots=8&limit=75&do=add,cat,pig&at=1")
+  tab = open_tab(link_to("add,cat,pig"))
   tab.click("Markers")
   tab.reload()
   tab.back()

@@ -1,30 +1,15 @@
 // What can be seen and reached on a small touch screen.
 import random
-import test_tabs { BoundingBox, BrowserTab, becomes_true, css, open_blank_tab, wait }
+import test_tabs { BoundingBox, BrowserTab, becomes_true, css, wait }
 import ./app
-import ./reading { contents, headline, strategy_shown }
+import ./helpers {
+  contents, each_strategy_name, headline, is_home_in_view, is_in_view, is_inside, link_to,
+  open_phone, open_window, strategy_shown,
+}
 import ./rules/plan { write_operations }
-import ./rules/plans { varied_plan }
+import ./rules/plans { numbered_words, varied_plan }
 
 with test_tabs
-
-fn open_phone(address: Str, width: Int, height: Int) -> BrowserTab {
-  tab = open_blank_tab()
-  tab.add_touch_screen()
-  tab.resize(width, height)
-  tab.visit(address)
-  tab
-}
-
-// Edges are rounded to whole pixels when they're drawn.
-fn is_inside(inner: BoundingBox, outer: BoundingBox) -> Bool {
-  inner.x > outer.x - 1.0
-    and inner.y > outer.y - 1.0
-    and inner.x + inner.width < outer.x + outer.width + 1.0
-    and inner.y + inner.height < outer.y + outer.height + 1.0
-}
-
-fn numbered_words(count: Int) -> Text { List.filled_by(count, index => "w{index + 1}").join(",") }
 
 test "on a narrow phone, the step slider can be dragged to the last step" {
   set_time_limit(2m)
@@ -42,7 +27,7 @@ test "at any width, each control for the steps is whole and apart, and the slide
   set_time_limit(3m)
 
   // The 97th word grows the table, so its steps' numbers have three digits.
-  tab = open_phone("/?table=linear&slots=16&limit=75&do=add,{numbered_words(97)}&at=97", 320, 568)
+  tab = open_phone(link_to("add,{numbered_words(97)}", at: 97, slots: 16), 320, 568)
   if each(false, true) { tab.click("Finish one operation") }
 
   // The page's layout changes just after 700 and 1060.
@@ -59,7 +44,7 @@ test "at any width, each control for the steps is whole and apart, and the slide
 
 // In linear probing, the 100th word's home is slot 538 of 1,024.
 fn hundredth_add(strategy: Str) -> Text {
-  "/?table={strategy}&slots=16&limit=10&do=add,{numbered_words(100)}&at=100"
+  link_to("add,{numbered_words(100)}", at: 100, strategy: strategy, slots: 16, limit: 10)
 }
 
 test "turning a narrow phone keeps the step's slot in the drawing's box" {
@@ -70,21 +55,21 @@ test "turning a narrow phone keeps the step's slot in the drawing's box" {
   expect tab.is_visible("Slot 538 is empty") and tab.texts(css(".home .index")) == ["538"]
   for (width, height) in [(long, short), (short, long)] {
     tab.resize(width, height)
-    expect is_inside(tab.bounding_box(css(".cell.home")), tab.bounding_box(css(".stage")))
+    expect is_home_in_view(tab)
   }
 }
 
 test "the drawing shows the step's place after any change of the window's size" {
   set_time_limit(3m)
   var rng = random.new(1)
-  tab = open_phone(hundredth_add(each("chaining", "linear", "robin_hood")), 390, 844)
+  tab = open_phone(hundredth_add(each_strategy_name()), 390, 844)
   tab.tap("Finish one operation")
   var width = 390, height = 844
   for round in 0..15 {
     if round % 3 != 0 { width = rng.between(320, 1100) }
     if round % 3 != 1 { height = rng.between(320, 1400) }
     tab.resize(width, height)
-    expect is_inside(tab.bounding_box(css(".focus")), tab.bounding_box(css(".stage")))
+    expect is_in_view(tab, css(".focus"))
   }
 }
 
@@ -92,8 +77,8 @@ fn scroll_to_top(tab: BrowserTab, target: Str) {
   tab.scroll_by(css(".transport"), 0, tab.bounding_box(target).y)
 }
 
-// These parts of the drawing are wholly on the screen, and so are the narration and the buttons.
-fn expect_seen(tab: BrowserTab, parts: [BoundingBox], width: Int, height: Int) {
+// These parts of the drawing are in view and on the screen, as are the narration and the buttons.
+fn expect_on_screen(tab: BrowserTab, parts: [BoundingBox], width: Int, height: Int) {
   screen = BoundingBox { x: 0.0, y: 0.0, width: F64(width), height: F64(height) }
   stage = tab.bounding_box(css(".stage"))
   expect parts.all(part => is_inside(part, screen) and is_inside(part, stage))
@@ -105,7 +90,7 @@ fn expect_landed(tab: BrowserTab, word: Str, slot: Int, width: Int, height: Int)
   expect "{contents(tab)},".contains(" {word} in {slot},")
   expect tab.texts(css(".home .index")) == ["{slot}"]
   parts = [css(".cell.home"), css(".token", text: word)].map(part => tab.bounding_box(part))
-  expect_seen(tab, parts, width, height)
+  expect_on_screen(tab, parts, width, height)
 }
 
 test "where Add leaves a phone's page, each move to a larger table is on the screen" {
@@ -131,13 +116,13 @@ test "where Add leaves a phone's page, each move to a larger table is on the scr
 
 test "each of a hundred words is on a phone's screen when it has been added" {
   set_time_limit(5m)
-  tab = open_phone("/?table=linear&slots=16&limit=10&do=&at=1", 390, 844)
+  tab = open_phone(link_to("", slots: 16, limit: 10), 390, 844)
   tab.type("Try your own words", numbered_words(100))
   tab.tap("Add")
   tab.tap("Pause")
   for number in 1..=100 {
     tab.tap("Finish one operation")
-    expect_seen(tab, [tab.bounding_box(css(".token", text: "w{number}"))], 390, 844)
+    expect_on_screen(tab, [tab.bounding_box(css(".token", text: "w{number}"))], 390, 844)
     if number == 3 { expect_landed(tab, "w3", 28, 390, 844) }
   }
 
@@ -192,8 +177,8 @@ fn parts_of_step(tab: BrowserTab) -> List<BoundingBox> {
 }
 
 // However an operation ends, the drawing's whole box is on the screen too.
-fn expect_step_seen(tab: BrowserTab, width: Int, height: Int) {
-  expect_seen(tab, parts_of_step(tab) + [tab.bounding_box(css(".stage"))], width, height)
+fn expect_step_on_screen(tab: BrowserTab, width: Int, height: Int) {
+  expect_on_screen(tab, parts_of_step(tab) + [tab.bounding_box(css(".stage"))], width, height)
 }
 
 // These take the most room in the narration and the worked hash. Their homes go by the offset.
@@ -214,11 +199,12 @@ test "with the widest words, every step can be seen on the least roomy screen of
   )
   words = [0, 1, 32, 64, 96].map(offset => widest_word(offset))
   sequence = "add,{words.join(",")};remove,{words[0]},{widest_word(128)}"
-  tab = open_phone("/?table={strategy}&slots=16&limit=25&do={sequence}&at=3", width, height)
+  address = link_to(sequence, at: 3, strategy: strategy, slots: 16, limit: 25)
+  tab = open_phone(address, width, height)
   scroll_to_top(tab, css("#board"))
   while tab.is_enabled("Next step") {
     tab.press("right")
-    expect_step_seen(tab, width, height)
+    expect_step_on_screen(tab, width, height)
   }
 }
 
@@ -228,26 +214,25 @@ test "where Add leaves the page, the steps of any sequence can be seen on any sc
   var rng = random.new(seed)
   (width, height) = (rng.between(320, [420, 700, 1400][seed / 3]), rng.between(568, 900))
   drawn = varied_plan(seed, length: 30)
-  settings = "table={["chaining", "linear", "robin_hood"][seed % 3]}&slots={drawn.slot_count}"
+  strategy = ["chaining", "linear", "robin_hood"][seed % 3]
   sequence = write_operations(drawn.operations, separator: ";")
-  tab = open_phone("/?{settings}&limit={drawn.limit}&do={sequence}&at=1", width, height)
+  address = link_to(sequence, strategy: strategy, slots: drawn.slot_count, limit: drawn.limit)
+  tab = open_phone(address, width, height)
   tab.type("Try your own words", "cat")
   tab.tap("Add")
   tab.tap("Pause")
   for _ in 0..25 {
-    expect_step_seen(tab, width, height)
+    expect_step_on_screen(tab, width, height)
     tab.press(if rng.chance(0.4) { "shift+left" } else { "left" })
   }
 }
 
 test "a large window isn't scrolled by Add, and has the tallest drawing on the screen" {
   set_time_limit(2m)
-  tab = open_blank_tab()
-  tab.resize(1200, 752)
-  tab.visit("/?table=linear&slots=16&limit=10&do=add,{numbered_words(20)}&at=1")
+  tab = open_window(link_to("add,{numbered_words(20)}", slots: 16, limit: 10), 1200, 752)
   top = tab.bounding_box(css("h1")).y
   tab.type("Try your own words", widest_word(0))
   tab.click("Add")
   expect tab.bounding_box(css("h1")).y == top
-  expect_step_seen(tab, 1200, 752)
+  expect_step_on_screen(tab, 1200, 752)
 }

@@ -1,21 +1,21 @@
 // The setting "Rebuild to clear markers". The hash of "a" is 97, of "b" 98, and so on.
 import test_tabs { BrowserTab, css, open_tab, wait }
 import ./app
-import ./reading { contents, finish, headline, meter_name, slot_counts }
+import ./helpers { contents, finish, headline, link_to, meter_name, slot_counts, text_of }
 
 with test_tabs
 
 const setting = "Rebuild to clear markers"
 
-// It opens at "add f", by a link from before there was such a setting.
+// It opens at "add f", by a link that doesn't give the setting.
 fn open_clogged() -> BrowserTab {
   sequence = "add,a,b,c,d;remove,a,b,c;add,e,f,g,h;remove,e,f,g;find,x"
-  open_tab("/?table=linear&slots=8&limit=75&do={sequence}&at=9")
+  open_tab(link_to(sequence, at: 9))
 }
 
 // A frame has the headline, the words in the old table and in the other, and the markers drawn.
 fn frame(tab: BrowserTab) -> Text {
-  words = [css(".old .word"), css(".token:not(.old) .word")].map(kind => tab.texts(kind).join(" "))
+  words = [".old .word", ".token:not(.old) .word"].map(kind => text_of(tab, kind))
   "{headline(tab)}|{words.join("|")}|{tab.count(css(".marker"))}"
 }
 

@@ -111,3 +111,8 @@ pub fn small_world(strategy: Strategy, clears_markers: Bool = false) -> List<Run
 
   runs
 }
+
+// The words "w1", "w2" and so on, with commas between them.
+pub fn numbered_words(count: Int, first: Int = 1) -> Text {
+  List.filled_by(count, index => "w{first + index}").join(",")
+}
