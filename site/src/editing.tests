@@ -141,27 +141,3 @@ test "deleting the operation that's showing goes on to the next" {
   tab.click("Delete 2, add pig")
   expect headline(tab) == "Hash “ram”"
 }
-
-test "the browser asks before a reload just if an edit would be lost" {
-  tab = open_empty()
-  tab.click("Edit")
-  tab.reload()
-  expect tab.browser_messages() == []
-  tab.click("Edit")
-  tab.type("Operations", "add cat")
-  tab.click("Use this sequence")
-  tab.reload()
-  expect tab.browser_messages() == []
-  tab.click("Edit")
-  tab.type("Operations", "add dog")
-  tab.reload()
-  expect tab.browser_messages() == ["Leave site?"]
-}
-
-test "words that Undo took away can be brought back" {
-  tab = open_empty()
-  enter(tab, "Add", "cat pig ram")
-  tab.click("Undo")
-  tab.click("Redo")
-  expect listed_words(tab) == "cat pig ram" and tab.is_disabled("Redo")
-}

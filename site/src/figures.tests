@@ -2,9 +2,7 @@
 // eight slots, the home of "cat", "pig" and "ram" is 6, of "ant" 7, and of "cod" 0.
 import test_tabs { BrowserTab, css, open_tab }
 import ./app
-import ./helpers {
-  column, enter, finish, fits_across, link_to, meter, meter_name, open_empty, slot_counts, text_of,
-}
+import ./helpers { column, enter, finish, fits_across, link_to, meter, meter_name, open_empty, slot_counts, text_of }
 
 with test_tabs
 

@@ -27,6 +27,12 @@ pub fn open_empty() -> BrowserTab {
   tab
 }
 
+// It opens at "add f", by a link that doesn't give the setting.
+pub fn open_clogged() -> BrowserTab {
+  sequence = "add,a,b,c,d;remove,a,b,c;add,e,f,g,h;remove,e,f,g;find,x"
+  open_tab(link_to(sequence, at: 9))
+}
+
 pub fn open_window(address: Str, width: Int, height: Int) -> BrowserTab {
   tab = open_blank_tab()
   tab.resize(width, height)
@@ -51,6 +57,8 @@ pub fn open_copied_link(tab: BrowserTab) -> BrowserTab {
 }
 
 // Using it.
+
+pub const rebuild_setting = "Rebuild to clear markers"
 
 // Types words and presses a button, and then skips to the end.
 pub fn enter(tab: BrowserTab, button: Str, words: Str) {

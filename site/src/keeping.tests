@@ -1,9 +1,12 @@
-// Nothing that a person has made is lost, whichever change they made last.
+// What outlasts a reload, Undo and Redo, and the browser's Back and Forward. Nothing that a person
+// has made is lost, whichever change they made last.
 import random
-import test_tabs { BrowserTab, open_tab, wait }
+import test_tabs { BrowserTab, css, open_tab, wait }
 import ./app
 import ./helpers {
-  enter, first_size_shown, limit_shown, link_to, listed_words, open_empty, strategy_shown, text_of,
+  column, contents, each_strategy_name, enter, finish, first_size_shown, headline, limit_shown,
+  link_to, listed_words, open_clogged, open_copied_link, open_empty, rebuild_setting,
+  strategy_shown, text_of,
 }
 
 with test_tabs
@@ -35,7 +38,7 @@ fn make(tab: BrowserTab, change: Change) {
     :undo => tab.click("Undo")
     :limit => tab.press_in("Fullness limit", "left")
     :slots => tab.click("4 slots")
-    :rebuild => tab.click("Rebuild to clear markers")
+    :rebuild => tab.click(rebuild_setting)
     :strategy => tab.click("Chaining")
     :jump => tab.click("Go to 1, add cat")
   }
@@ -47,7 +50,7 @@ fn place_shown(tab: BrowserTab) -> List<Text> {
     text_of(tab, ".operation"),
     limit_shown(tab),
     first_size_shown(tab),
-    "{tab.is_checked("Rebuild to clear markers")}",
+    "{tab.is_checked(rebuild_setting)}",
     strategy_shown(tab),
     text_of(tab, ".current"),
   ]
@@ -70,6 +73,57 @@ test "whatever has just been changed outlasts a reload" {
   expect shown != earlier and place_shown(tab) == shown
 }
 
+test "a reload keeps the sequence, even an empty one" {
+  tab = open_empty()
+  wait(1s)
+  tab.reload()
+  expect headline(tab) == "An empty table"
+  enter(tab, "Add", "cat pig")
+  wait(1s)
+  tab.reload()
+  expect listed_words(tab) == "cat pig"
+}
+
+test "words outlast a reload that comes at once" {
+  tab = open_empty()
+  enter(tab, "Add", "cat pig")
+  tab.reload()
+  expect listed_words(tab) == "cat pig"
+}
+
+test "words with each kind of punctuation can be added, and outlast a reload" {
+  tab = open_empty()
+  enter(tab, "Add", "user_id a-b don't l’eau")
+  expect headline(tab) == "Added “l’eau”"
+  wait(1s)
+  tab.reload()
+  expect listed_words(tab) == "user_id a-b don't l’eau"
+}
+
+test "the browser asks before a reload just if an edit would be lost" {
+  tab = open_empty()
+  tab.click("Edit")
+  tab.reload()
+  expect tab.browser_messages() == []
+  tab.click("Edit")
+  tab.type("Operations", "add cat")
+  tab.click("Use this sequence")
+  tab.reload()
+  expect tab.browser_messages() == []
+  tab.click("Edit")
+  tab.type("Operations", "add dog")
+  tab.reload()
+  expect tab.browser_messages() == ["Leave site?"]
+}
+
+test "words that Undo took away can be brought back" {
+  tab = open_empty()
+  enter(tab, "Add", "cat pig ram")
+  tab.click("Undo")
+  tab.click("Redo")
+  expect listed_words(tab) == "cat pig ram" and tab.is_disabled("Redo")
+}
+
 test "Redo brings back whatever Undo took, however far back that went" {
   set_time_limit(2m)
   tab = open_own_words()
@@ -85,6 +139,54 @@ test "Redo brings back whatever Undo took, however far back that went" {
     tab.click("Redo")
     expect place_shown(tab) == shown
   }
+}
+
+test "the rebuild setting runs the sequence again, and follows Undo, Redo and a reload" {
+  tab = open_clogged()
+  finish(tab)
+  expect not tab.is_checked(rebuild_setting) and tab.is_visible("That took 8 probes.")
+  expect tab.has_text(css("#rebuild-hint"), "Only linear probing has markers.")
+  tab.click(rebuild_setting)
+  expect tab.is_visible("That took 2 probes.")
+  tab.click("Undo")
+  expect not tab.is_checked(rebuild_setting) and tab.is_visible("That took 8 probes.")
+  tab.click("Redo")
+  tab.reload()
+  finish(tab)
+  expect tab.is_checked(rebuild_setting) and tab.is_visible("That took 2 probes.")
+}
+
+test "a low limit spreads the words out, and is kept by Undo, Redo, a reload, Back and a link" {
+  set_time_limit(2m)
+  spread_out = "32 slots: a in 1, i in 9, q in 17, y in 25"
+  tab = open_tab(link_to("", strategy: each_strategy_name()))
+  enter(tab, "Add", "a i q y")
+  expect tab.texts(css(".token .distance")) == ["+1", "+2", "+3"]
+  tab.type("Fullness limit", "15")
+  expect contents(tab) == spread_out and tab.count(css(".token .distance")) == 0
+  expect column(tab, 8) == "1.13 1.13 1.13"
+  tab.click("Undo")
+  expect limit_shown(tab) == "75%" and contents(tab).starts_with("8 slots")
+  tab.click("Redo")
+  tab.reload()
+  finish(tab)
+  expect limit_shown(tab) == "15%" and contents(tab) == spread_out
+
+  tab.click("Markers")
+  expect limit_shown(tab) == "75%"
+  tab.back()
+  expect limit_shown(tab) == "15%"
+  friend = open_copied_link(tab)
+  finish(friend)
+  expect friend.value("Fullness limit") == "15" and contents(friend) == spread_out
+}
+
+test "one's own words outlast a look at a lesson and a reload" {
+  tab = open_tab(link_to("add,cat,pig"))
+  tab.click("Markers")
+  tab.reload()
+  tab.back()
+  expect listed_words(tab) == "cat pig"
 }
 
 test "Back and Forward pass through each sequence that was replaced, even after a reload" {

@@ -1,6 +1,10 @@
+// Copying a link, and opening one. The links that are broken are spelled out in full.
 import test_tabs { open_tab, wait }
 import ./app
-import ./helpers { contents, enter, headline, link_to, listed_words, open_copied_link, open_empty }
+import ./helpers {
+  contents, each_strategy_name, enter, headline, limit_shown, link_to, open_copied_link, open_empty,
+  rebuild_setting,
+}
 
 with test_tabs
 
@@ -18,30 +22,29 @@ test "a copied link opens the same operation, in the same table" {
 test "a copied link has rebuilding on if the page does" {
   tab = open_empty()
   is_on = each(false, true)
-  if is_on { tab.click("Rebuild to clear markers") }
+  if is_on { tab.click(rebuild_setting) }
   friend = open_copied_link(tab)
   expect headline(friend) == "An empty table"
-  expect friend.is_checked("Rebuild to clear markers") == is_on
+  expect friend.is_checked(rebuild_setting) == is_on
 }
 
-test "a reload keeps the sequence, even an empty one" {
-  tab = open_empty()
-  wait(1s)
+test "a link can give a limit that's between the slider's stops" {
+  set_time_limit(2m)
+  tab = open_tab(link_to("", strategy: each_strategy_name(), slots: 16, limit: 13))
+  expect limit_shown(tab) == "13%" and tab.value("Fullness limit") == "15"
+  for (word, size) in [("a", 16), ("b", 16), ("c", 32)] {
+    enter(tab, "Add", word)
+    expect contents(tab).starts_with("{size} slots")
+  }
+
   tab.reload()
-  expect headline(tab) == "An empty table"
-  enter(tab, "Add", "cat pig")
-  wait(1s)
-  tab.reload()
-  expect listed_words(tab) == "cat pig"
+  expect limit_shown(tab) == "13%"
 }
 
-test "words with each kind of punctuation can be added, and outlast a reload" {
-  tab = open_empty()
-  enter(tab, "Add", "user_id a-b don't l’eau")
-  expect headline(tab) == "Added “l’eau”"
-  wait(1s)
-  tab.reload()
-  expect listed_words(tab) == "user_id a-b don't l’eau"
+test "a link with a limit under 10% can't be read" {
+  tab = open_tab(link_to("", strategy: each_strategy_name(), slots: 16, limit: 9))
+  expect tab.is_visible("That link couldn’t be read, so this is the first lesson.")
+  expect headline(tab) == "Hash “lamb”" and limit_shown(tab) == "75%"
 }
 
 test "a broken link says so, and opens the first lesson" {
@@ -57,21 +60,6 @@ test "a broken link says so, and opens the first lesson" {
   )
   expect tab.is_visible("That link couldn’t be read, so this is the first lesson.")
   expect headline(tab) == "Hash “lamb”"
-}
-
-test "words outlast a reload that comes at once" {
-  tab = open_empty()
-  enter(tab, "Add", "cat pig")
-  tab.reload()
-  expect listed_words(tab) == "cat pig"
-}
-
-test "one's own words outlast a look at a lesson and a reload" {
-  tab = open_tab(link_to("add,cat,pig"))
-  tab.click("Markers")
-  tab.reload()
-  tab.back()
-  expect listed_words(tab) == "cat pig"
 }
 
 test "a broken link stays in the address, where it can be mended" {

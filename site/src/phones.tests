@@ -2,10 +2,7 @@
 import random
 import test_tabs { BoundingBox, BrowserTab, becomes_true, css, wait }
 import ./app
-import ./helpers {
-  contents, each_strategy_name, headline, is_home_in_view, is_in_view, is_inside, link_to,
-  open_phone, open_window, strategy_shown,
-}
+import ./helpers { contents, each_strategy_name, headline, is_home_in_view, is_in_view, is_inside, link_to, open_phone, open_window, strategy_shown }
 import ./rules/plan { write_operations }
 import ./rules/plans { numbered_words, varied_plan }
 

@@ -1,17 +1,11 @@
 // The setting "Rebuild to clear markers". The hash of "a" is 97, of "b" 98, and so on.
 import test_tabs { BrowserTab, css, open_tab, wait }
 import ./app
-import ./helpers { contents, finish, headline, link_to, meter_name, slot_counts, text_of }
+import ./helpers {
+  contents, headline, meter_name, open_clogged, rebuild_setting, slot_counts, text_of,
+}
 
 with test_tabs
-
-const setting = "Rebuild to clear markers"
-
-// It opens at "add f", by a link that doesn't give the setting.
-fn open_clogged() -> BrowserTab {
-  sequence = "add,a,b,c,d;remove,a,b,c;add,e,f,g,h;remove,e,f,g;find,x"
-  open_tab(link_to(sequence, at: 9))
-}
 
 // A frame has the headline, the words in the old table and in the other, and the markers drawn.
 fn frame(tab: BrowserTab) -> Text {
@@ -19,24 +13,9 @@ fn frame(tab: BrowserTab) -> Text {
   "{headline(tab)}|{words.join("|")}|{tab.count(css(".marker"))}"
 }
 
-test "the setting runs the sequence again, and follows Undo, Redo and a reload" {
-  tab = open_clogged()
-  finish(tab)
-  expect not tab.is_checked(setting) and tab.is_visible("That took 8 probes.")
-  expect tab.has_text(css("#rebuild-hint"), "Only linear probing has markers.")
-  tab.click(setting)
-  expect tab.is_visible("That took 2 probes.")
-  tab.click("Undo")
-  expect not tab.is_checked(setting) and tab.is_visible("That took 8 probes.")
-  tab.click("Redo")
-  tab.reload()
-  finish(tab)
-  expect tab.is_checked(setting) and tab.is_visible("That took 2 probes.")
-}
-
 test "a rebuild plays, steps back and scrubs, one word at a time" {
   tab = open_clogged()
-  tab.click(setting)
+  tab.click(rebuild_setting)
   frames = [
     "Place “f”||d e f|3",
     "Time to rebuild|d e f||3",
@@ -65,7 +44,7 @@ test "a rebuild plays, steps back and scrubs, one word at a time" {
 
 test "the meter, the captions and the figures follow a rebuild" {
   tab = open_clogged()
-  tab.click(setting)
+  tab.click(rebuild_setting)
   tab.type("Step", "3")
   expect slot_counts(tab) == "3 words, 3 markers, 2 empty"
   tab.click("Next step")
@@ -93,9 +72,9 @@ test "the meter names the fresh table just while two are drawn" {
 
 test "the setting can be turned off in the middle of a rebuild" {
   tab = open_clogged()
-  tab.click(setting)
+  tab.click(rebuild_setting)
   tab.type("Step", "7")
-  tab.click(setting)
+  tab.click(rebuild_setting)
   expect tab.is_visible("Step 1 of 5")
   tab.click("Undo")
   expect headline(tab) == "Move “f”" and tab.has_text(css(".excerpt"), "def rebuild")
@@ -104,7 +83,7 @@ test "the setting can be turned off in the middle of a rebuild" {
 test "the whole program follows the setting" {
   tab = open_clogged()
   is_on = each(false, true)
-  if is_on { tab.click(setting) }
+  if is_on { tab.click(rebuild_setting) }
   tab.click("Whole program")
   expect tab.has_text(css("dialog"), "def rebuild") == is_on
 }
@@ -113,7 +92,7 @@ test "the lesson on rebuilding turns the setting on, and another turns it off" {
   tab = open_tab("/")
   tab.click("Rebuilding")
   tab.click("Finish one operation")
-  expect tab.is_checked(setting) and contents(tab) == "8 slots: jay in 2"
+  expect tab.is_checked(rebuild_setting) and contents(tab) == "8 slots: jay in 2"
   tab.click("Markers")
-  expect not tab.is_checked(setting)
+  expect not tab.is_checked(rebuild_setting)
 }
