@@ -104,3 +104,10 @@ test "the Python follows the step, and can be seen whole" {
   tab.click("Close")
   expect tab.count(css("dialog")) == 0
 }
+
+test "clicking and typing at random breaks nothing" {
+  set_time_limit(3m)
+  tab = open_tab("/")
+  tab.click(each("Collisions", "Rich and poor", "Growing", "Rebuilding"))
+  tab.run_random_steps(80)
+}

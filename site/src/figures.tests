@@ -2,7 +2,9 @@
 // eight slots, the home of "cat", "pig" and "ram" is 6, of "ant" 7, and of "cod" 0.
 import test_tabs { BrowserTab, css, open_tab }
 import ./app
-import ./helpers { column, enter, finish, fits_across, link_to, meter, meter_name, open_empty, slot_counts, text_of }
+import ./helpers {
+  column, enter, finish, link_to, meter, meter_name, open_empty, slot_counts, text_of,
+}
 
 with test_tabs
 
@@ -112,32 +114,6 @@ test "the meter names the new table just while two are drawn, and the buttons st
     tab.type("Step", "{step}")
     expect meter_name(tab) == name and tab.is_visible("New table, 32 slots") == (name != "")
     expect tab.bounding_box(css(".transport")).y == buttons.y
-  }
-}
-
-test "both tables of the lesson on growing are in view at once" {
-  tab = open_empty()
-  tab.click("Growing")
-  tab.type("Step", "3")
-  expect tab.count(css(".token.old")) == 5
-  expect tab.bounding_box(css(".stage svg")).height <= tab.bounding_box(css(".stage")).height
-}
-
-test "the page fits a phone, even with the longest word" {
-  tab = open_empty()
-  tab.resize(360, 740)
-  enter(tab, "Add", "hippopotamus")
-  expect fits_across(tab)
-}
-
-test "on a phone, the comparison's heading keeps apart from its operation" {
-  sequence = "add,a,i,q,y;remove,a,i,q;add,e;remove,e;find,y"
-  tab = open_tab(link_to(sequence, at: 9))
-  for width in 360..=440 by 10 {
-    tab.resize(width, 800)
-    heading = tab.bounding_box(css("h2", text: "All three, side by side"))
-    label = tab.bounding_box(css("p", text: "After operation 9, remove e"))
-    expect label.x >= heading.x + heading.width + 12.0 or label.y >= heading.y + heading.height
   }
 }
 

@@ -1,5 +1,6 @@
 // What the page tests share: ways to open the page, to use it, to read it and to measure it.
 import test_tabs { BoundingBox, BrowserTab, css, open_blank_tab, open_tab }
+import ./rules/plans { numbered_words }
 
 // Opening the page.
 
@@ -18,6 +19,11 @@ pub fn link_to(
   "/?table={strategy}&slots={slots}&limit={limit}{rebuild}{operations}&at={at}"
 }
 
+// In linear probing, the 100th word's home is slot 538 of 1,024.
+pub fn link_to_hundredth_add(strategy: Str) -> Text {
+  link_to("add,{numbered_words(100)}", at: 100, strategy: strategy, slots: 16, limit: 10)
+}
+
 // The test is run once with each strategy, by the name that it has in a link.
 pub fn each_strategy_name() -> Text { each("chaining", "linear", "robin_hood") }
 
@@ -31,6 +37,11 @@ pub fn open_empty() -> BrowserTab {
 pub fn open_clogged() -> BrowserTab {
   sequence = "add,a,b,c,d;remove,a,b,c;add,e,f,g,h;remove,e,f,g;find,x"
   open_tab(link_to(sequence, at: 9))
+}
+
+// The 97th word takes 960 slots to 1,920, which makes the tallest drawing that there can be.
+pub fn open_largest_growth(strategy: Str) -> BrowserTab {
+  open_tab(link_to("add,{numbered_words(97)}", at: 97, strategy: strategy, slots: 15, limit: 10))
 }
 
 pub fn open_window(address: Str, width: Int, height: Int) -> BrowserTab {

@@ -1,9 +1,7 @@
 // The setting "Rebuild to clear markers". The hash of "a" is 97, of "b" 98, and so on.
 import test_tabs { BrowserTab, css, open_tab, wait }
 import ./app
-import ./helpers {
-  contents, headline, meter_name, open_clogged, rebuild_setting, slot_counts, text_of,
-}
+import ./helpers { contents, headline, meter_name, open_clogged, rebuild_setting, slot_counts, text_of }
 
 with test_tabs
 

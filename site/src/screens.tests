@@ -1,12 +1,34 @@
-// What can be seen and reached on a small touch screen.
+// What can be seen and reached on screens of each size, and above all on phones.
 import random
-import test_tabs { BoundingBox, BrowserTab, becomes_true, css, wait }
+import test_tabs { BoundingBox, BrowserTab, becomes_true, css, open_tab, wait }
 import ./app
-import ./helpers { contents, each_strategy_name, headline, is_home_in_view, is_in_view, is_inside, link_to, open_phone, open_window, strategy_shown }
+import ./helpers {
+  contents, each_strategy_name, enter, fits_across, headline, is_home_in_view, is_in_view,
+  is_inside, link_to, link_to_hundredth_add, open_empty, open_largest_growth, open_phone,
+  open_window, strategy_shown,
+}
 import ./rules/plan { write_operations }
 import ./rules/plans { numbered_words, varied_plan }
 
 with test_tabs
+
+test "the page fits a phone, even with the longest word" {
+  tab = open_empty()
+  tab.resize(360, 740)
+  enter(tab, "Add", "hippopotamus")
+  expect fits_across(tab)
+}
+
+test "on a phone, the comparison's heading keeps apart from its operation" {
+  sequence = "add,a,i,q,y;remove,a,i,q;add,e;remove,e;find,y"
+  tab = open_tab(link_to(sequence, at: 9))
+  for width in 360..=440 by 10 {
+    tab.resize(width, 800)
+    heading = tab.bounding_box(css("h2", text: "All three, side by side"))
+    label = tab.bounding_box(css("p", text: "After operation 9, remove e"))
+    expect label.x >= heading.x + heading.width + 12.0 or label.y >= heading.y + heading.height
+  }
+}
 
 test "on a narrow phone, the step slider can be dragged to the last step" {
   set_time_limit(2m)
@@ -39,15 +61,26 @@ test "at any width, each control for the steps is whole and apart, and the slide
   }
 }
 
-// In linear probing, the 100th word's home is slot 538 of 1,024.
-fn hundredth_add(strategy: Str) -> Text {
-  link_to("add,{numbered_words(100)}", at: 100, strategy: strategy, slots: 16, limit: 10)
+test "a phone follows the search through the largest growth, and draws few slots at each step" {
+  set_time_limit(3m)
+  tab = open_largest_growth(each_strategy_name())
+  tab.resize(360, 740)
+  tab.click("Finish one operation")
+  var moves_seen = 0
+  while moves_seen < 4 {
+    expect tab.is_visible("Every word has moved") or is_home_in_view(tab)
+    expect tab.count(css(".cell")) < 250
+    moves_seen += Int(tab.has_text(css(".narration"), "It leaves old slot"))
+    tab.click("Previous step")
+  }
+
+  expect fits_across(tab)
 }
 
 test "turning a narrow phone keeps the step's slot in the drawing's box" {
   set_time_limit(3m)
   (short, long) = each((320, 568), (344, 690))
-  tab = open_phone(hundredth_add("linear"), short, long)
+  tab = open_phone(link_to_hundredth_add("linear"), short, long)
   tab.tap("Next step")
   expect tab.is_visible("Slot 538 is empty") and tab.texts(css(".home .index")) == ["538"]
   for (width, height) in [(long, short), (short, long)] {
@@ -59,7 +92,7 @@ test "turning a narrow phone keeps the step's slot in the drawing's box" {
 test "the drawing shows the step's place after any change of the window's size" {
   set_time_limit(3m)
   var rng = random.new(1)
-  tab = open_phone(hundredth_add(each_strategy_name()), 390, 844)
+  tab = open_phone(link_to_hundredth_add(each_strategy_name()), 390, 844)
   tab.tap("Finish one operation")
   var width = 390, height = 844
   for round in 0..15 {

@@ -1,9 +1,21 @@
+// A drawing that's too tall for its box: it shrinks, follows the search, and has its slots wherever
+// it's scrolled to.
 import test_tabs { BrowserTab, css, open_tab }
 import ./app
-import ./helpers { each_strategy_name, fits_across, is_home_in_view, is_in_view, link_to, meter }
+import ./helpers {
+  fits_across, is_home_in_view, is_in_view, link_to, meter, open_empty, open_largest_growth,
+}
 import ./rules/plans { numbered_words }
 
 with test_tabs
+
+test "both tables of the lesson on growing are in view at once" {
+  tab = open_empty()
+  tab.click("Growing")
+  tab.type("Step", "3")
+  expect tab.count(css(".token.old")) == 5
+  expect tab.bounding_box(css(".stage svg")).height <= tab.bounding_box(css(".stage")).height
+}
 
 // The pairs "an", "bO" and "c0" have one hash, so all the words that are made of five do too.
 fn flood_word(number: Int) -> Text {
@@ -70,27 +82,6 @@ test "a tall table keeps each move of a rebuild in view, and then the removed wo
   expect fits_across(tab)
 }
 
-// The 97th word takes 960 slots to 1,920, which makes the tallest drawing that there can be.
-fn open_largest_growth(strategy: Str) -> BrowserTab {
-  open_tab(link_to("add,{numbered_words(97)}", at: 97, strategy: strategy, slots: 15, limit: 10))
-}
-
-test "a phone follows the search through the largest growth, and draws few slots at each step" {
-  set_time_limit(3m)
-  tab = open_largest_growth(each_strategy_name())
-  tab.resize(360, 740)
-  tab.click("Finish one operation")
-  var moves_seen = 0
-  while moves_seen < 4 {
-    expect tab.is_visible("Every word has moved") or is_home_in_view(tab)
-    expect tab.count(css(".cell")) < 250
-    moves_seen += Int(tab.has_text(css(".narration"), "It leaves old slot"))
-    tab.click("Previous step")
-  }
-
-  expect fits_across(tab)
-}
-
 fn number_of(slot: Int) -> Text { css(".index", text: "{slot}") }
 
 // An unbroken run of slots is drawn, from above the stage to below it.
@@ -118,11 +109,4 @@ test "the largest table has its slots wherever it's scrolled to, in any window" 
   expect is_filled_with_slots(tab)
   tab.resize(later_width, height)
   expect is_filled_with_slots(tab)
-}
-
-test "clicking and typing at random breaks nothing" {
-  set_time_limit(3m)
-  tab = open_tab("/")
-  tab.click(each("Collisions", "Rich and poor", "Growing", "Rebuilding"))
-  tab.run_random_steps(80)
 }
