@@ -33,6 +33,14 @@ pub fn open_empty() -> BrowserTab {
   tab
 }
 
+// It opens at the first step of "add cat bee".
+pub fn open_at_start() -> BrowserTab {
+  tab = open_empty()
+  enter(tab, "Add", "cat bee")
+  tab.click("Go to 1, add cat")
+  tab
+}
+
 // It opens at "add f", by a link that doesn't give the setting.
 pub fn open_clogged() -> BrowserTab {
   sequence = "add,a,b,c,d;remove,a,b,c;add,e,f,g,h;remove,e,f,g;find,x"

@@ -1,9 +1,31 @@
 // What someone who has only a keyboard can do.
 import test_tabs { becomes_true, css, open_tab }
 import ./app
-import ./helpers { headline, link_to, listed_words, open_empty, strategy_shown }
+import ./helpers { headline, link_to, listed_words, open_at_start, open_empty, strategy_shown }
 
 with test_tabs
+
+test "the keys step and skip, across operations too" {
+  tab = open_at_start()
+  tab.press("left")
+  tab.press("shift+right")
+  expect tab.is_visible("Added “cat”")
+  tab.press("right")
+  expect tab.is_visible("Hash “bee”")
+  tab.press("left")
+  expect tab.is_visible("Added “cat”")
+  tab.press("shift+left")
+  expect tab.is_visible("Hash “cat”")
+}
+
+test "an arrow key on the tabs or the slider doesn't take a step as well" {
+  tab = open_at_start()
+  tab.press_in("Linear probing", "right")
+  expect strategy_shown(tab) == "Robin Hood" and tab.is_visible("Step 1 of 5")
+  tab.type("Step", "2")
+  tab.press_in("Step", "right")
+  expect tab.is_visible("Step 4 of 5")
+}
 
 test "a sequence can be typed in the editor and used, with keys alone" {
   tab = open_empty()

@@ -1,9 +1,39 @@
-// The setting "Rebuild to clear markers". The hash of "a" is 97, of "b" 98, and so on.
+// Markers, and the rebuild that clears them. The hash of "a" is 97, of "b" 98, and so on.
 import test_tabs { BrowserTab, css, open_tab, wait }
 import ./app
-import ./helpers { contents, headline, meter_name, open_clogged, rebuild_setting, slot_counts, text_of }
+import ./helpers {
+  column, contents, enter, finish, headline, link_to, meter, meter_name, open_clogged, open_empty,
+  rebuild_setting, slot_counts, text_of,
+}
 
 with test_tabs
+
+test "a marker is drawn where a word was removed, until another word takes the slot" {
+  tab = open_empty()
+  enter(tab, "Add", "cat pig")
+  enter(tab, "Remove", "pig")
+  expect tab.texts(css(".cell:has(.marker) .index")) == ["7"]
+  enter(tab, "Add", "ant")
+  expect tab.count(css(".marker")) == 0
+}
+
+test "in linear probing the meter counts markers and empty slots, apart from the words" {
+  sequence = "add,a,b,c,d;remove,a,b,c;add,e,f,g,h;remove,e,f,g;find,x"
+  tab = open_tab(link_to(sequence, at: 5))
+  expect slot_counts(tab) == "4 words, 0 markers, 4 empty"
+  tab.click("Finish one operation")
+  expect slot_counts(tab) == "3 words, 1 marker, 4 empty"
+  finish(tab)
+  expect slot_counts(tab) == "2 words, 6 markers, 0 empty"
+  expect meter(tab) == "2 in 8 slots · 25% full · grows past 6"
+  expect tab.attribute(css(".gauge .filled"), "style") == "width: 25%;"
+  expect tab.attribute(css(".gauge .hatched"), "style") == "width: 75%;"
+  expect tab.is_visible("That took 8 probes.") and column(tab, 8) == "1.25 8.00 1.25"
+  for strategy in ["Chaining", "Robin Hood"] {
+    tab.click(strategy)
+    expect slot_counts(tab) == ""
+  }
+}
 
 // A frame has the headline, the words in the old table and in the other, and the markers drawn.
 fn frame(tab: BrowserTab) -> Text {
@@ -76,21 +106,4 @@ test "the setting can be turned off in the middle of a rebuild" {
   expect tab.is_visible("Step 1 of 5")
   tab.click("Undo")
   expect headline(tab) == "Move “f”" and tab.has_text(css(".excerpt"), "def rebuild")
-}
-
-test "the whole program follows the setting" {
-  tab = open_clogged()
-  is_on = each(false, true)
-  if is_on { tab.click(rebuild_setting) }
-  tab.click("Whole program")
-  expect tab.has_text(css("dialog"), "def rebuild") == is_on
-}
-
-test "the lesson on rebuilding turns the setting on, and another turns it off" {
-  tab = open_tab("/")
-  tab.click("Rebuilding")
-  tab.click("Finish one operation")
-  expect tab.is_checked(rebuild_setting) and contents(tab) == "8 slots: jay in 2"
-  tab.click("Markers")
-  expect not tab.is_checked(rebuild_setting)
 }

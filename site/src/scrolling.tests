@@ -2,9 +2,7 @@
 // it's scrolled to.
 import test_tabs { BrowserTab, css, open_tab }
 import ./app
-import ./helpers {
-  fits_across, is_home_in_view, is_in_view, link_to, meter, open_empty, open_largest_growth,
-}
+import ./helpers { fits_across, is_home_in_view, is_in_view, link_to, meter, open_empty, open_largest_growth }
 import ./rules/plans { numbered_words }
 
 with test_tabs
