@@ -2,8 +2,12 @@
 // has made is lost, whichever change they made last.
 import random
 import test_tabs { BrowserTab, css, open_tab, wait }
-import ./app
-import ./helpers { column, contents, each_strategy_name, enter, finish, first_size_shown, headline, limit_shown, link_to, listed_words, open_clogged, open_copied_link, open_empty, rebuild_setting, strategy_shown, text_of }
+import ../app
+import ./helpers {
+  column, contents, each_strategy_name, enter, finish, first_size_shown, headline, limit_shown,
+  link_to, listed_words, open_clogged, open_copied_link, open_empty, rebuild_setting,
+  strategy_shown, text_of,
+}
 
 with test_tabs
 

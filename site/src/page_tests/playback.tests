@@ -1,6 +1,6 @@
 // Playing the steps, and taking them by hand.
 import test_tabs { css, wait }
-import ./app
+import ../app
 import ./helpers { contents, open_at_start }
 
 with test_tabs

@@ -1,6 +1,6 @@
 // The Python that's shown. The scripts in test/ run it.
 import test_tabs { css }
-import ./app
+import ../app
 import ./helpers { open_at_start, open_clogged, rebuild_setting }
 
 with test_tabs

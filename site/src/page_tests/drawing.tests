@@ -1,7 +1,7 @@
 // Where words are drawn, and the worked hash, against answers worked out by hand. With eight slots,
 // the home of "cat", "pig" and "ram" is 6, and of "ant" 7.
 import test_tabs { BrowserTab, css, open_tab }
-import ./app
+import ../app
 import ./helpers { enter, headline, link_to, meter, open_at_start, open_empty, text_of }
 
 with test_tabs

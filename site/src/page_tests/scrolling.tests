@@ -1,9 +1,11 @@
 // A drawing that's too tall for its box: it shrinks, follows the search, and has its slots wherever
 // it's scrolled to.
 import test_tabs { BrowserTab, css, open_tab }
-import ./app
-import ./helpers { fits_across, is_home_in_view, is_in_view, link_to, meter, open_empty, open_largest_growth }
-import ./rules/plans { numbered_words }
+import ../app
+import ../rules/plans { numbered_words }
+import ./helpers {
+  fits_across, is_home_in_view, is_in_view, link_to, meter, open_empty, open_largest_growth,
+}
 
 with test_tabs
 

@@ -1,6 +1,6 @@
 // Typing words to add, find and remove, and asking for some that collide.
 import test_tabs { css, role, wait }
-import ./app
+import ../app
 import ./helpers { contents, enter, finish, headline, listed_words, open_empty }
 
 with test_tabs

@@ -1,6 +1,6 @@
 // The fullness limit, and the move to a larger table. The hash of "a" is 97, of "b" 98, and so on.
 import test_tabs { css, open_tab }
-import ./app
+import ../app
 import ./helpers {
   contents, each_strategy_name, enter, headline, limit_shown, link_to, meter, meter_name,
   open_empty, text_of,

@@ -1,5 +1,6 @@
 // The page as a whole.
 import test_tabs { open_tab, wait }
+import ../app
 import ./helpers { contents, headline }
 
 with test_tabs

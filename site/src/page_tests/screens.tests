@@ -1,10 +1,14 @@
 // What can be seen and reached on screens of each size, and above all on phones.
 import random
 import test_tabs { BoundingBox, BrowserTab, becomes_true, css, open_tab, wait }
-import ./app
-import ./helpers { contents, each_strategy_name, enter, fits_across, headline, is_home_in_view, is_in_view, is_inside, link_to, link_to_hundredth_add, open_empty, open_largest_growth, open_phone, open_window, strategy_shown }
-import ./rules/plan { write_operations }
-import ./rules/plans { numbered_words, varied_plan }
+import ../app
+import ../rules/plan { write_operations }
+import ../rules/plans { numbered_words, varied_plan }
+import ./helpers {
+  contents, each_strategy_name, enter, fits_across, headline, is_home_in_view, is_in_view,
+  is_inside, link_to, link_to_hundredth_add, open_empty, open_largest_growth, open_phone,
+  open_window, strategy_shown,
+}
 
 with test_tabs
 

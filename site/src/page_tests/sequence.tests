@@ -1,6 +1,6 @@
 // Deleting operations from the sequence, and typing a whole one in the editor.
 import test_tabs { role, wait }
-import ./app
+import ../app
 import ./helpers { contents, enter, finish, headline, listed_words, open_empty }
 
 with test_tabs

@@ -1,7 +1,10 @@
 // Copying a link, and opening one. The links that are broken are spelled out in full.
 import test_tabs { open_tab, wait }
-import ./app
-import ./helpers { contents, each_strategy_name, enter, headline, limit_shown, link_to, open_copied_link, open_empty, rebuild_setting }
+import ../app
+import ./helpers {
+  contents, each_strategy_name, enter, headline, limit_shown, link_to, open_copied_link, open_empty,
+  rebuild_setting,
+}
 
 with test_tabs
 

@@ -1,6 +1,6 @@
 // Markers, and the rebuild that clears them. The hash of "a" is 97, of "b" 98, and so on.
 import test_tabs { BrowserTab, css, open_tab, wait }
-import ./app
+import ../app
 import ./helpers {
   column, contents, enter, finish, headline, link_to, meter, meter_name, open_clogged, open_empty,
   rebuild_setting, slot_counts, text_of,

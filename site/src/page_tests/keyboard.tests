@@ -1,6 +1,6 @@
 // What someone who has only a keyboard can do.
 import test_tabs { becomes_true, css, open_tab }
-import ./app
+import ../app
 import ./helpers { headline, link_to, listed_words, open_at_start, open_empty, strategy_shown }
 
 with test_tabs

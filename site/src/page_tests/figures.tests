@@ -1,7 +1,7 @@
 // The histogram and the comparison, against answers worked out by hand. With eight slots, the home
 // of "cat" and "pig" is 6, of "ant" 7, and of "cod" 0.
 import test_tabs { BrowserTab, css }
-import ./app
+import ../app
 import ./helpers { column, enter, open_empty }
 
 with test_tabs

@@ -1,6 +1,6 @@
 // Opening a lesson. What each one teaches is tested with the rules.
 import test_tabs { css, open_tab, wait }
-import ./app
+import ../app
 import ./helpers {
   contents, headline, listed_words, open_at_start, rebuild_setting, strategy_shown,
 }
