@@ -96,6 +96,12 @@ pub fn contents(tab: BrowserTab) -> Text { tab.attribute(css(".stage svg"), "ari
 
 pub fn headline(tab: BrowserTab) -> Text { text_of(tab, ".narration h2") }
 
+// The sentences under the headline.
+pub fn remark(tab: BrowserTab) -> Text { text_of(tab, ".narration p") }
+
+// The slot that's labeled "home".
+pub fn home_shown(tab: BrowserTab) -> Text { text_of(tab, ".home .index") }
+
 pub fn meter(tab: BrowserTab) -> Text { text_of(tab, ".fullness p") }
 
 pub fn meter_name(tab: BrowserTab) -> Text { text_of(tab, ".fullness strong") }

@@ -141,6 +141,30 @@ test "Redo brings back whatever Undo took, however far back that went" {
   }
 }
 
+test "changes of the limit in a row share one Undo, even with a change of tab between them" {
+  tab = open_tab("/")
+  tab.type("Fullness limit", "100")
+  tab.click("Chaining")
+  tab.type("Fullness limit", "55")
+  expect tab.has_text(css(".question"), "What happens when two words want the same slot?")
+  tab.click("Undo")
+  expect limit_shown(tab) == "75%" and strategy_shown(tab) == "Linear probing"
+  expect tab.is_disabled("Undo")
+}
+
+test "changes of the limit with another change between them each have an Undo" {
+  tab = open_tab("/")
+  tab.type("Fullness limit", "100")
+  tab.click("4 slots")
+  tab.type("Fullness limit", "55")
+  for (limit, first_size) in [("100%", "4"), ("100%", "8"), ("75%", "8")] {
+    tab.click("Undo")
+    expect limit_shown(tab) == limit and first_size_shown(tab) == first_size
+  }
+
+  expect tab.is_disabled("Undo")
+}
+
 test "the rebuild setting runs the sequence again, and follows Undo, Redo and a reload" {
   tab = open_clogged()
   finish(tab)

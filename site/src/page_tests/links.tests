@@ -2,8 +2,8 @@
 import test_tabs { open_tab, wait }
 import ../app
 import ./helpers {
-  contents, each_strategy_name, enter, headline, limit_shown, link_to, open_copied_link, open_empty,
-  rebuild_setting,
+  contents, each_strategy_name, enter, headline, limit_shown, link_to, meter, open_copied_link,
+  open_empty, rebuild_setting,
 }
 
 with test_tabs
@@ -39,6 +39,14 @@ test "a link can give a limit that's between the slider's stops" {
 
   tab.reload()
   expect limit_shown(tab) == "13%"
+}
+
+test "a link can give a first size that has no button" {
+  tab = open_tab(link_to("add,a", slots: 5))
+  expect meter(tab) == "0 in 5 slots · 0% full · grows past 3"
+  for size in [4, 8, 16] {
+    expect tab.attribute("{size} slots", "aria-pressed") == "false"
+  }
 }
 
 test "a link with a limit under 10% can't be read" {

@@ -5,9 +5,9 @@ import ../app
 import ../rules/plan { write_operations }
 import ../rules/plans { numbered_words, varied_plan }
 import ./helpers {
-  contents, each_strategy_name, enter, fits_across, headline, is_home_in_view, is_in_view,
-  is_inside, link_to, link_to_hundredth_add, open_empty, open_largest_growth, open_phone,
-  open_window, strategy_shown,
+  contents, each_strategy_name, enter, fits_across, headline, home_shown, is_home_in_view,
+  is_in_view, is_inside, link_to, link_to_hundredth_add, open_empty, open_largest_growth,
+  open_phone, open_window, strategy_shown,
 }
 
 with test_tabs
@@ -17,6 +17,17 @@ test "the page fits a phone, even with the longest word" {
   tab.resize(360, 740)
   enter(tab, "Add", "hippopotamus")
   expect fits_across(tab)
+}
+
+test "eight slots are in two rows of four on a screen 699 wide, and in one row at 700" {
+  (width, expected) = each((699, "4 4"), (700, "8"))
+  tab = open_window("/", width, 800)
+  var rows = Map<Int, Int>()
+  for slot in tab.bounding_boxes(css(".cell > rect")) {
+    rows.get_or_insert(slot.y.to_int() else panic("a slot has no place"), 0) += 1
+  }
+
+  expect rows.values().map(count => "{count}").join(" ") == expected
 }
 
 test "on a phone, the comparison's heading keeps apart from its operation" {
@@ -82,7 +93,7 @@ test "turning a narrow phone keeps the step's slot in the drawing's box" {
   (short, long) = each((320, 568), (344, 690))
   tab = open_phone(link_to_hundredth_add("linear"), short, long)
   tab.tap("Next step")
-  expect tab.is_visible("Slot 538 is empty") and tab.texts(css(".home .index")) == ["538"]
+  expect tab.is_visible("Slot 538 is empty") and home_shown(tab) == "538"
   for (width, height) in [(long, short), (short, long)] {
     tab.resize(width, height)
     expect is_home_in_view(tab)
@@ -118,7 +129,7 @@ fn expect_on_screen(tab: BrowserTab, parts: [BoundingBox], width: Int, height: I
 // The word is in that slot, which is its home, and both can be seen.
 fn expect_landed(tab: BrowserTab, word: Str, slot: Int, width: Int, height: Int) {
   expect "{contents(tab)},".contains(" {word} in {slot},")
-  expect tab.texts(css(".home .index")) == ["{slot}"]
+  expect home_shown(tab) == "{slot}"
   parts = [css(".cell.home"), css(".token", text: word)].map(part => tab.bounding_box(part))
   expect_on_screen(tab, parts, width, height)
 }

@@ -4,7 +4,8 @@ import test_tabs { BrowserTab, css, open_tab }
 import ../app
 import ../rules/plans { numbered_words }
 import ./helpers {
-  fits_across, is_home_in_view, is_in_view, link_to, meter, open_empty, open_largest_growth,
+  fits_across, headline, home_shown, is_home_in_view, is_in_view, link_to, link_to_hundredth_add,
+  meter, open_empty, open_largest_growth, open_window,
 }
 
 with test_tabs
@@ -84,6 +85,11 @@ test "a tall table keeps each move of a rebuild in view, and then the removed wo
 
 fn number_of(slot: Int) -> Text { css(".index", text: "{slot}") }
 
+fn scroll_drawing_to_top(tab: BrowserTab) {
+  tab.scroll_by(css(".stage"), 0, -100_000)
+  expect is_in_view(tab, number_of(0))
+}
+
 // An unbroken run of slots is drawn, from above the stage to below it.
 fn is_filled_with_slots(tab: BrowserTab) -> Bool {
   stage = tab.bounding_box(css(".stage"))
@@ -103,10 +109,27 @@ test "the largest table has its slots wherever it's scrolled to, in any window" 
   tab.click("Finish one operation")
   tab.scroll_by(css(".stage"), 0, 100_000)
   expect is_in_view(tab, number_of(1919))
-  tab.scroll_by(css(".stage"), 0, -100_000)
-  expect is_in_view(tab, number_of(0))
+  scroll_drawing_to_top(tab)
   tab.scroll_by(css(".stage"), 0, 5000)
   expect is_filled_with_slots(tab)
   tab.resize(later_width, height)
   expect is_filled_with_slots(tab)
+}
+
+test "a drawing that's scrolled away stays so until the search moves, or the window is resized" {
+  set_time_limit(2m)
+  tab = open_window(link_to_hundredth_add("linear"), 1280, 800)
+  scroll_drawing_to_top(tab)
+  while tab.is_enabled("Next step") {
+    tab.click("Next step")
+    expect is_in_view(tab, number_of(0))
+  }
+
+  expect headline(tab) == "Added “w100”"
+  tab.click("Go to 99, add w99")
+  expect home_shown(tab) == "471" and is_home_in_view(tab)
+  tab.click("Go to 100, add w100")
+  scroll_drawing_to_top(tab)
+  tab.resize(1280, 900)
+  expect home_shown(tab) == "538" and is_home_in_view(tab)
 }

@@ -43,6 +43,14 @@ test "a mistake is explained, adds nothing, and leaves what was typed" {
   expect listed_words(tab) == "" and tab.count(role(:alert)) == 0
 }
 
+test "a word that's too long is cut short in the message, and none of the words is added" {
+  tab = open_empty()
+  enter(tab, "Add", "cat abcdefghijklm")
+  expect tab.texts(role(:alert))
+    == ["“abcdefghijkl…” is too long. A word can have up to 12 letters."]
+  expect listed_words(tab) == ""
+}
+
 test "the button finds words that really do land in one chain" {
   tab = open_empty()
   tab.click("Chaining")
@@ -55,6 +63,16 @@ test "the button finds words that really do land in one chain" {
   finish(tab)
   expect contents(tab) == "8 slots: owl in 4, creek in 4, dog in 4, donkey in 4"
   expect tab.count(css(".collider")) == 0
+}
+
+test "with no word to go by, the button offers some that collide with cat, until it's dismissed" {
+  tab = open_empty()
+  tab.click("Find words that collide")
+  expect tab.texts(css(".collider li")) == ["alder", "berry", "camel"]
+  expect tab.is_visible("At the end of the sequence, these share slot 6 of 8 with “cat”.")
+  expect tab.is_visible("Add all 4")
+  tab.click("Dismiss")
+  expect tab.count(css(".collider")) == 0 and listed_words(tab) == ""
 }
 
 test "words on offer follow a change to the table" {
