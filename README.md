@@ -97,7 +97,7 @@ histogram counts each word that it's given once.
 | Keeping a sequence | A reload, Undo and Redo after each kind of change, Back after each that replaces it, and random walks that mix Back and Forward with Undo and Redo. |
 | That the controls reach `Run.new`, and that the views show its results | Page tests, with answers worked out by hand. |
 
-The playback and the Python are tried on the plans in [plans.stet](site/src/rules/plans.stet). Those
+The playback and the Python are tried on the plans in [test_inputs.stet](site/src/rules/test_inputs.stet). Those
 are every operation on every table that five chosen words can make in four slots, and random sequences
 of up to 100 operations, each with its own words and settings. Some are made to rebuild often.
 

@@ -4,9 +4,9 @@ import exec
 import json { Json }
 import ../site/src/rules/listing
 import ../site/src/rules/plan { Operation, Plan, max_operations }
-import ../site/src/rules/plans { churning_plan, small_world, varied_plan }
 import ../site/src/rules/run { Run }
 import ../site/src/rules/slots { Strategy }
+import ../site/src/rules/test_inputs { churning_plan, small_world, varied_plan }
 
 data Trial is Json { strategy: Text, slot_count: Int, limit: Int, operations: List<Text> }
 

@@ -1,6 +1,6 @@
 // What the page tests share: ways to open the page, to use it, to read it and to measure it.
 import test_tabs { BoundingBox, BrowserTab, css, open_blank_tab, open_tab }
-import ../rules/plans { numbered_words }
+import ../rules/test_inputs { numbered_words }
 
 // Opening the page.
 

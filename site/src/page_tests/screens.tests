@@ -3,7 +3,7 @@ import random
 import test_tabs { BoundingBox, BrowserTab, becomes_true, css, open_tab, wait }
 import ../app
 import ../rules/plan { write_operations }
-import ../rules/plans { numbered_words, varied_plan }
+import ../rules/test_inputs { numbered_words, varied_plan }
 import ./helpers {
   contents, each_strategy_name, enter, fits_across, headline, home_shown, is_home_in_view,
   is_in_view, is_inside, link_to, link_to_hundredth_add, open_empty, open_largest_growth,

@@ -2,7 +2,7 @@
 // it's scrolled to.
 import test_tabs { BrowserTab, css, open_tab }
 import ../app
-import ../rules/plans { numbered_words }
+import ../rules/test_inputs { numbered_words }
 import ./helpers {
   fits_across, headline, home_shown, is_home_in_view, is_in_view, link_to, link_to_hundredth_add,
   meter, open_empty, open_largest_growth, open_window,

@@ -1,9 +1,6 @@
-// The first four have the same hash, and most of the others share homes in a small table.
-const pool = [
-  "AaAa", "AaBB", "BBAa", "BBBB", "cat", "pig", "ram", "elm", "ant", "fox", "cod", "bee",
-]
+import ./helpers { each_strategy }
+import ./test_inputs { Pick, pool }
 
-type Pick = Int where 0 <= it < 12
 type Change = add(Pick) | remove(Pick)
 
 test "every strategy behaves as a set does" (
@@ -35,7 +32,7 @@ test "every strategy behaves as a set does" (
 }
 
 test "a table may reach its limit exactly, and a duplicate doesn't take it over" {
-  var words = HashTable(each(Strategy.chaining, :linear, :robin_hood), 4, 75), steps = List<Step>()
+  var words = HashTable(each_strategy(), 4, 75), steps = List<Step>()
   for word in ["cat", "pig", "ram", "cat"] { _ = words.add(word, edit steps) }
   expect words.slots.slot_count() == 4
   _ = words.add("elm", edit steps)

@@ -1,8 +1,8 @@
 import ./hash_table { LimitPercent }
-import ./plan { Plan, read_operations }
-import ./plans { Length, Pick, churning_plan, crowded_plan, varied_plan }
+import ./helpers { run_text }
 import ./run { Run }
 import ./slots { Strategy }
+import ./test_inputs { Length, Pick, churning_plan, crowded_plan, varied_plan }
 
 // For each step, the function that's shown and its first line that's lit.
 fn lit(turn: Turn) -> List<Text> {
@@ -13,7 +13,7 @@ fn lit(turn: Turn) -> List<Text> {
 }
 
 test "a robbery lights the lines of the search, and then those that carry the loser on" {
-  turn = Run(Plan { operations: read_operations("add cat ant fox pig") }, :robin_hood).turns[3]
+  turn = run_text("add cat ant fox pig", :robin_hood).turns[3]
   expect lit(turn) == [
     "home(self, h = 0",
     "search(self, i = (i + 1) % len(self.slots)",
@@ -28,8 +28,7 @@ test "a robbery lights the lines of the search, and then those that carry the lo
 }
 
 test "a table that grows twice goes round the loop twice" {
-  turn =
-    Run(Plan { operations: read_operations("add a"), slot_count: 4, limit: 10 }, :linear).turns[0]
+  turn = run_text("add a", :linear, slot_count: 4, limit: 10).turns[0]
   search: List<Text> = ["home(self, h = 0", "search(self, if self.slots[i] is EMPTY:"]
   growth: List<Text> = [
     "add(self, while (self.count + 1) / len(self.slots) > self.limit:",
@@ -44,10 +43,7 @@ test "a rebuild lights the test in the operation that caused it, and then its ow
     ("add a b c d; remove a b c; add e f", "add", "self.count += 1"),
     ("add a b c d e f g; remove a b", "remove", "self.count -= 1"),
   )
-  turn = Run(
-    Plan { operations: read_operations(text), limit: 100, clears_markers: true },
-    :linear,
-  ).turns[8]
+  turn = run_text(text, :linear, limit: 100, clears_markers: true).turns[8]
   moves = List.filled(if verb == "add" { 3 } else { 5 }, "rebuild(self): _, at = self.search(word)")
   expect lit(turn)
     .join("\n")

@@ -1,8 +1,9 @@
-import ./plans { Length, churning_plan, varied_plan }
+import ./helpers { in_order }
 import ./run { Run, Turn }
 import ./scene { scene_after }
 import ./slots { Strategy }
 import ./steps { Entry }
+import ./test_inputs { Length, churning_plan, varied_plan }
 
 // As a person would see it, a word belongs to the nearest slot that begins above it.
 fn cell_over(picture: Picture, token: Token) -> Cell {
@@ -25,11 +26,6 @@ fn read_board(picture: Picture, is_old: Bool = false) -> Board? {
 
   markers = cells.filter(cell => cell.has_marker).map(cell => cell.slot)
   in_order(Board { slot_count: cells.size, entries, markers })
-}
-
-fn in_order(board: Board) -> Board {
-  entries = board.entries.sorted_by(entry => entry.word[..])
-  Board { ..board, entries, markers: board.markers.sorted() }
 }
 
 test "a picture reads back as its scene, and no word hides another" (

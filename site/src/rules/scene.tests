@@ -1,14 +1,10 @@
 import ./hash_table { LimitPercent }
-import ./plan { Plan, Verb, read_operations }
-import ./plans { Length, Pick, churning_plan, crowded_plan, small_world, varied_plan }
+import ./helpers { each_strategy, in_order, run_text }
+import ./plan { Verb }
 import ./run { Run }
 import ./slots { Strategy }
 import ./steps { count_probes }
-
-fn in_order(board: Board) -> Board {
-  entries = board.entries.sorted_by(entry => (entry.spot.slot, entry.spot.link))
-  Board { ..board, entries, markers: board.markers.sorted() }
-}
+import ./test_inputs { Length, Pick, churning_plan, crowded_plan, small_world, varied_plan }
 
 // This is what has to be true of every operation's playback.
 fn check_playback(whole: Run, index: Int) {
@@ -129,9 +125,7 @@ test "the playback is true to the table, for varied words and settings" (
 }
 
 test "the playback is true to every table that five words can make in four slots" {
-  for whole in small_world(each(Strategy.chaining, :linear, :robin_hood)) {
-    check_playback(whole, whole.turns.size - 1)
-  }
+  for whole in small_world(each_strategy()) { check_playback(whole, whole.turns.size - 1) }
 }
 
 test "the playback is true to a table that's often rebuilt" (seed: Int, length: Length) {
@@ -146,8 +140,7 @@ test "the playback is true to every small table with rebuilding on" {
 }
 
 test "while the table grows, one word moves in each step" {
-  growing = Plan { operations: read_operations("add cat pig ram elm"), slot_count: 4 }
-  turn = Run(growing, each(Strategy.chaining, :linear, :robin_hood)).turns[3]
+  turn = run_text("add cat pig ram elm", each_strategy(), slot_count: 4).turns[3]
   var waiting = List<Int>()
   for done in 0..=turn.steps.size {
     if scene_after(turn, done).old_board is some(smaller) { waiting.push(smaller.entries.size) }

@@ -1,10 +1,10 @@
 import ./hash_table { FirstSlotCount, HashTable, LimitPercent }
 import ./hashing { home_of }
-import ./plan { Plan, read_operations }
-import ./plans { Length, small_world, varied_plan }
+import ./helpers { each_strategy, run_text }
 import ./run { Run }
 import ./slots { Strategy }
 import ./steps { Spot, Step, count_probes }
+import ./test_inputs { Length, small_world, varied_plan }
 
 test "far words share the last bar, but count in full toward the average" {
   entries = [0, 0, 7, 8, 20].map(distance => Entry { word: "a", spot: Spot { slot: 0 }, distance })
@@ -12,9 +12,11 @@ test "far words share the last bar, but count in full toward the average" {
   expect farthest(entries) == 20 and average(entries) == 7.0
 }
 
+// Miss in chaining, linear probing and Robin Hood.
 fn misses(text: Str, slot_count: FirstSlotCount = 8, limit: LimitPercent = 75) -> Text {
-  chosen = Plan { operations: read_operations(text), slot_count, limit }
-  Strategy.all.map(strategy => "{average_miss(Run(chosen, strategy).end.slots)}").join(" ")
+  runs =
+    Strategy.all.map(strategy => run_text(text, strategy, slot_count: slot_count, limit: limit))
+  runs.map(whole => "{average_miss(whole.end.slots)}").join(" ")
 }
 
 expect misses("") == "1.00 1.00 1.00"
@@ -46,7 +48,5 @@ test "a miss costs what Find takes, from every home" (
 }
 
 test "a miss costs what Find takes in every small table, even a full one" {
-  for whole in small_world(each(Strategy.chaining, :linear, :robin_hood)) {
-    check_misses(whole.end)
-  }
+  for whole in small_world(each_strategy()) { check_misses(whole.end) }
 }

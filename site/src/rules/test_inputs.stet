@@ -1,4 +1,4 @@
-// Plans for the tests to run. The page doesn't use them, but a script can't import a .tests file.
+// Words and plans that only the tests use. A script can't import them from a .tests file.
 import random { Rng }
 import ./hash_table { LimitPercent }
 import ./hashing { home_of }
@@ -7,9 +7,12 @@ import ./run { Run }
 import ./slots { Slots, Strategy }
 
 // The first four have the same hash, and most of the others share homes in a small table.
-const pool = ["AaAa", "AaBB", "BBAa", "BBBB", "cat", "pig", "ram", "ant", "fox", "cod"]
+pub const pool = [
+  "AaAa", "AaBB", "BBAa", "BBBB", "cat", "pig", "ram", "elm", "ant", "fox", "cod", "bee",
+]
 
-pub type Pick = Int where 0 <= it < 10
+// A word of the pool, by its position.
+pub type Pick = Int where 0 <= it < 12
 
 // It begins with several words, since a random sequence would seldom fill a table.
 pub fn crowded_plan(choices: [(Verb, Pick)], limit: LimitPercent) -> Plan {
