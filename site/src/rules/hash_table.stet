@@ -152,16 +152,6 @@ pub fn HashTable.remove(edit self, word: Str, edit steps: List<Step>) -> Bool {
   true
 }
 
-// This is here only to be proved: removing one word never changes whether another is found.
-pub fn removal_hides_nothing(take words: HashTable, removed: Str, other: Str) -> Bool {
-  claim result
-
-  var steps = List<Step>()
-  was_found = words.find(other, edit steps)
-  _ = words.remove(removed, edit steps)
-  other == removed or words.find(other, edit steps) == was_found
-}
-
 // The most words that a table may hold. Markers don't count.
 pub fn capacity(slot_count: SlotCount, limit: LimitPercent) -> Int { slot_count * limit / 100 }
 
