@@ -6,7 +6,7 @@ import ./rules/bookmark { Bookmark }
 import ./rules/hash_table { FirstSlotCount, LimitPercent }
 import ./rules/plan { Operation, Plan, Verb, check_length }
 import ./rules/run { Run, Turn }
-import ./rules/scene { Scene, board_of, scene_after }
+import ./rules/scene { Scene, shown_table_of, scene_after }
 import ./rules/slots { Strategy }
 
 pub table Speed | label: Str | step_time: Duration | glide_ms: Int {
@@ -44,7 +44,7 @@ pub live last_step = (@turn?.steps.size else 1) - 1
 
 pub live shown_scene = match @turn {
   some(current) => scene_after(current, @step_index + 1)
-  none => Scene { board: board_of(@shown_run.end.slots) }
+  none => Scene { table: shown_table_of(@shown_run.end.slots) }
 }
 
 pub live is_at_start = @turn_index == 0 and @step_index == 0

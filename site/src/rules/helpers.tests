@@ -2,7 +2,7 @@
 import ./hash_table { FirstSlotCount, LimitPercent }
 import ./plan { Plan, read_operations }
 import ./run { Run }
-import ./scene { Board }
+import ./scene { ShownTable }
 import ./slots { Strategy }
 
 // The test is run once with each strategy.
@@ -20,7 +20,7 @@ pub fn run_text(
 }
 
 // Puts the words and the markers in the order of the slots, so that two tables can be compared.
-pub fn in_order(board: Board) -> Board {
-  entries = board.entries.sorted_by(entry => (entry.spot.slot, entry.spot.link))
-  Board { ..board, entries, markers: board.markers.sorted() }
+pub fn in_order(table: ShownTable) -> ShownTable {
+  entries = table.entries.sorted_by(entry => (entry.spot.slot, entry.spot.link))
+  ShownTable { ..table, entries, markers: table.markers.sorted() }
 }

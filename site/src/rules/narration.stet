@@ -96,10 +96,10 @@ fn Narrator.meet_richer(self, spot: Spot) -> Remark {
 }
 
 fn Narrator.place(self, spot: Spot) -> Remark {
-  distance = @now.board.distance(@word, spot)
+  distance = @now.table.distance(@word, spot)
   detail = if spot.link > 0 {
     "It joins the chain of slot {spot.slot}, behind {distance.with_noun("word", "words")}."
-  } else if @was.board.markers.has(spot.slot) {
+  } else if @was.table.markers.has(spot.slot) {
     "It reuses the first marker that it passed, in slot {spot.slot}, {how_far(distance)}."
   } else {
     "It goes in slot {spot.slot}, {how_far(distance)}."
@@ -120,9 +120,9 @@ fn Narrator.take_out(self, spot: Spot) -> Remark {
 }
 
 fn Narrator.leave_marker(self, slot: Int) -> Remark {
-  board = @now.board
+  table = @now.table
   beyond =
-    board.entries.first_where(entry => board.distance(entry.word, Spot { slot }) < entry.distance)
+    table.entries.first_where(entry => table.distance(entry.word, Spot { slot }) < entry.distance)
   detail = match beyond {
     some(entry) => "If slot {slot} were simply emptied, a search for “{entry.word}” would "
       + "stop there and never reach it."
@@ -134,7 +134,7 @@ fn Narrator.leave_marker(self, slot: Int) -> Remark {
 }
 
 fn Narrator.stop_shifting(self, slot: Int) -> Remark {
-  reason = match @was.board.entry_at(Spot { slot }) {
+  reason = match @was.table.entry_at(Spot { slot }) {
     some(entry) => "“{entry.word}” is at home in slot {slot}"
     none => "Slot {slot} is empty"
   }
@@ -153,8 +153,8 @@ fn Narrator.grow(self, size: Int) -> Remark {
 }
 
 fn Narrator.move(self, word: Str, from: Int, journey: [Step]) -> Remark {
-  entry = @now.board.entry_of(word) else panic("a word that moved isn't in the new table")
-  home = home_of(word, @now.board.slot_count)
+  entry = @now.table.entry_of(word) else panic("a word that moved isn't in the new table")
+  home = home_of(word, @now.table.slot_count)
   landing = if entry.distance == 0 {
     "which is free"
   } else if @strategy is :chaining {
@@ -170,7 +170,7 @@ fn Narrator.move(self, word: Str, from: Int, journey: [Step]) -> Remark {
 }
 
 fn Narrator.drop_old_table(self) -> Remark {
-  markers = @was.old_board?.markers.size else panic("a step drops a table that isn't there")
+  markers = @was.old_table?.markers.size else panic("a step drops a table that isn't there")
   extra = if markers > 0 { ", along with its {markers.with_noun("marker", "markers")}" } else { "" }
   headline = if @now.word_count() == 0 { "No word to move" } else { "Every word has moved" }
   if @turn.rebuilds() {
@@ -190,7 +190,7 @@ fn Narrator.finish(self, was_there: Bool) -> Remark {
     (:remove, false) => "There’s no “{@word}” to remove"
   }
 
-  has_grown = @now.board.slot_count > @turn.start.slots.slot_count()
+  has_grown = @now.table.slot_count > @turn.start.slots.slot_count()
   extra = if has_grown {
     ", counting the move to a larger table"
   } else if @turn.rebuilds() {
@@ -204,10 +204,10 @@ fn Narrator.finish(self, was_there: Bool) -> Remark {
 
 fn Narrator.is_displaced(self) -> Bool { @was.hand?.is_displaced else false }
 
-fn Narrator.is_lap_over(self) -> Bool { @now.trail.size == @now.board.slot_count }
+fn Narrator.is_lap_over(self) -> Bool { @now.trail.size == @now.table.slot_count }
 
 fn Narrator.resident(self, spot: Spot) -> Entry {
-  @was.board.entry_at(spot) else panic("a step is about a word that isn't there")
+  @was.table.entry_at(spot) else panic("a step is about a word that isn't there")
 }
 
 fn Narrator.name(self, spot: Spot) -> Text {
@@ -221,7 +221,7 @@ fn Narrator.name(self, spot: Spot) -> Text {
 fn Narrator.go_on(self, spot: Spot) -> Text {
   if @is_lap_over() {
     "No slot is left to try."
-  } else if spot.slot + 1 == @was.board.slot_count {
+  } else if spot.slot + 1 == @was.table.slot_count {
     "Wrap around to slot 0."
   } else {
     "Try the next slot."
@@ -231,11 +231,11 @@ fn Narrator.go_on(self, spot: Spot) -> Text {
 fn Narrator.compare(self, spot: Spot) -> Text {
   other = @resident(spot)
   "In slot {spot.slot}, “{other.word}” is {how_far(other.distance)}, and “{@word}” would be "
-    + "{how_far(@was.board.distance(@word, spot))}."
+    + "{how_far(@was.table.distance(@word, spot))}."
 }
 
 fn Narrator.fullness(self) -> Text {
-  (words, size) = (@turn.start.word_count + 1, @was.board.slot_count)
+  (words, size) = (@turn.start.word_count + 1, @was.table.slot_count)
   "{words.with_noun("word", "words")} in {size} slots would be {percent(words, size)} full"
 }
 

@@ -122,7 +122,7 @@ test "a varied plan is narrated, and finding a word takes one probe more than it
     told = List.filled_by(turn.steps.size, index => narrate(turn, index))
     expect told.all(remark => remark.detail.ends_with("."))
     if turn.operation.verb is not :find { continue }
-    entry = scene_after(turn, 0).board.entry_of(turn.operation.word) else continue
+    entry = scene_after(turn, 0).table.entry_of(turn.operation.word) else continue
     probes = (entry.distance + 1).with_noun("probe", "probes")
     expect told.last() == Remark("Found “{entry.word}”", "That took {probes}.")
   }

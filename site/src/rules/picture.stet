@@ -1,5 +1,5 @@
 // Where each part of a scene goes in the drawing. Slots run in rows, and chains hang below them.
-import ./scene { Board, Scene }
+import ./scene { ShownTable, Scene }
 import ./steps { Spot }
 
 pub const pitch = 108
@@ -20,7 +20,7 @@ const lane_height = 46
 // A point is the middle of a part's top edge.
 pub data Point { x: Int, y: Int }
 
-pub data Cell { key id: Text, board_id: Text, slot: Int, at: Point, is_old: Bool, has_marker: Bool }
+pub data Cell { key id: Text, table_id: Text, slot: Int, at: Point, is_old: Bool, has_marker: Bool }
 
 // A word. It keeps its id as it moves, which lets it glide. One that's in hand has no distance.
 pub data Token { key id: Text, word: Text, at: Point, distance: Int?, is_old: Bool = false }
@@ -36,7 +36,7 @@ pub data Picture {
   columns: Int,
   height: Int = margin,
   captions: List<Caption> = [],
-  board_ids: List<Text> = [],
+  table_ids: List<Text> = [],
   cells: List<Cell> = [],
   tokens: List<Token> = [],
   trail: List<Point> = [],
@@ -57,16 +57,16 @@ pub fn Picture.cells_near(self, heights: [Int], reach: Int) -> List<Cell> {
 }
 
 pub fn Picture.new(scene: Scene, is_chained: Bool, columns: Int) -> Picture {
-  var picture = Picture { is_chained, is_moving: scene.old_board is not none, columns }
-  if scene.old_board is some(source) and scene.board_name() is some(name) {
+  var picture = Picture { is_chained, is_moving: scene.old_table is not none, columns }
+  if scene.old_table is some(source) and scene.table_name() is some(name) {
     // A table's id is its size, which in a rebuild isn't enough to tell the two apart.
     id_prefix = if scene.is_rebuild() { "old " } else { "" }
     picture.add_caption("Old table", source)
-    _ = picture.add_board(source, is_old: true, id_prefix: id_prefix)
-    picture.add_caption(name, scene.board)
+    _ = picture.add_table(source, is_old: true, id_prefix: id_prefix)
+    picture.add_caption(name, scene.table)
   }
 
-  tops = picture.add_board(scene.board)
+  tops = picture.add_table(scene.table)
 
   // A search looks past the end of a chain, into the next row's lane. The last row has none.
   if is_chained and not picture.is_moving { picture.height += link_pitch }
@@ -74,8 +74,8 @@ pub fn Picture.new(scene: Scene, is_chained: Bool, columns: Int) -> Picture {
   picture.focus = scene.focus.map(spot => picture.point_of(spot, tops))
   if picture.band_of_action(scene, tops) is some(band) { picture.action_band = band }
   if scene.hand is some(hand) {
-    // A word that's being looked for may be on the board as well, and then it needs its own id.
-    id = if scene.board.entry_of(hand.word) is none { copy hand.word } else { "{hand.word}?" }
+    // A word that's being looked for may be in the table as well, and then it needs its own id.
+    id = if scene.table.entry_of(hand.word) is none { copy hand.word } else { "{hand.word}?" }
     at = Point { x: tops[hand.slot].x, y: tops[hand.slot].y - lane_height }
     picture.tokens.push(Token { id, word: hand.word, at, distance: none })
   }
@@ -85,36 +85,36 @@ pub fn Picture.new(scene: Scene, is_chained: Bool, columns: Int) -> Picture {
   picture
 }
 
-fn Picture.add_caption(edit self, name: Str, board: Board) {
-  text = "{name}, {board.slot_count} slots"
+fn Picture.add_caption(edit self, name: Str, table: ShownTable) {
+  text = "{name}, {table.slot_count} slots"
   @captions.push(Caption { text, y: @height })
   @height += caption_height
 }
 
 // Returns the point of each slot.
-fn Picture.add_board(
+fn Picture.add_table(
   edit self,
-  board: Board,
+  table: ShownTable,
   is_old: Bool = false,
   id_prefix: Str = "",
 ) -> List<Point> {
-  left = (@width() - (min(@columns, board.slot_count) - 1) * pitch) / 2
-  board_id = "{id_prefix}{board.slot_count}"
-  @board_ids.push(board_id)
+  left = (@width() - (min(@columns, table.slot_count) - 1) * pitch) / 2
+  table_id = "{id_prefix}{table.slot_count}"
+  @table_ids.push(table_id)
   var tops = List<Point>()
-  for first in 0..board.slot_count by @columns {
+  for first in 0..table.slot_count by @columns {
     @height += if @is_moving { 4 } else { lane_height }
-    for slot in first..min(first + @columns, board.slot_count) {
+    for slot in first..min(first + @columns, table.slot_count) {
       at = Point { x: left + (slot - first) * pitch, y: @height }
-      id = "{slot} of {board_id}"
-      @cells.push(Cell { id, board_id, slot, at, is_old, has_marker: board.markers.has(slot) })
+      id = "{slot} of {table_id}"
+      @cells.push(Cell { id, table_id, slot, at, is_old, has_marker: table.markers.has(slot) })
       tops.push(at)
     }
 
-    @height += @cell_height() + @links_in_row(board, first) * link_pitch + margin
+    @height += @cell_height() + @links_in_row(table, first) * link_pitch + margin
   }
 
-  for entry in board.entries {
+  for entry in table.entries {
     at = @point_of(entry.spot, tops)
     @tokens.push(Token { id: entry.word, word: entry.word, at, distance: entry.distance, is_old })
   }
@@ -123,9 +123,9 @@ fn Picture.add_board(
 }
 
 // A row has room for its longest chain, or else for one link.
-fn Picture.links_in_row(self, board: Board, first: Int) -> Int {
+fn Picture.links_in_row(self, table: ShownTable, first: Int) -> Int {
   if not @is_chained { return 0 }
-  in_row = board.entries.filter(entry => first <= entry.spot.slot < first + @columns)
+  in_row = table.entries.filter(entry => first <= entry.spot.slot < first + @columns)
   in_row.map(entry => entry.spot.link + 1).max() else 1
 }
 

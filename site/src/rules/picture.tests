@@ -12,7 +12,7 @@ fn cell_over(picture: Picture, token: Token) -> Cell {
 }
 
 // Works out a table from where things are drawn.
-fn read_board(picture: Picture, is_old: Bool = false) -> Board? {
+fn read_table(picture: Picture, is_old: Bool = false) -> ShownTable? {
   cells = picture.cells.filter(cell => cell.is_old == is_old)
   if cells.is_empty() { return none }
   var entries = List<Entry>()
@@ -25,7 +25,7 @@ fn read_board(picture: Picture, is_old: Bool = false) -> Board? {
   }
 
   markers = cells.filter(cell => cell.has_marker).map(cell => cell.slot)
-  in_order(Board { slot_count: cells.size, entries, markers })
+  in_order(ShownTable { slot_count: cells.size, entries, markers })
 }
 
 test "a picture reads back as its scene, and no word hides another" (
@@ -51,8 +51,8 @@ fn check_pictures(turn: Turn, is_narrow: Bool) {
   for done in 1..=turn.steps.size {
     scene = scene_after(turn, done)
     picture = Picture(scene, turn.start.slots is :chaining(_), if is_narrow { 4 } else { 8 })
-    expect read_board(picture) == in_order(scene.board)
-    expect read_board(picture, is_old: true) == scene.old_board.map(in_order)
+    expect read_table(picture) == in_order(scene.table)
+    expect read_table(picture, is_old: true) == scene.old_table.map(in_order)
 
     in_hand = picture.tokens.filter(token => token.distance is none).map(token => token.word)
     expect in_hand.size <= 1 and in_hand.first() == scene.hand?.word

@@ -5,16 +5,18 @@ import ./run { Turn }
 import ./slots { Slots }
 import ./steps { Entry, Spot, Step }
 
-pub data Board { slot_count: SlotCount, entries: List<Entry> = [], markers: List<Int> = [] }
+// A table as it's seen: where its words and markers are. Partway through an operation, it may break
+// rules that a `HashTable` always keeps.
+pub data ShownTable { slot_count: SlotCount, entries: List<Entry> = [], markers: List<Int> = [] }
 
 // The word that's being carried or looked for, and the slot that it has reached. It's displaced if
 // a poorer word has just taken its place.
 pub data Hand { word: Text, slot: Int, is_displaced: Bool = false }
 
 pub data Scene {
-  board: Board,
+  table: ShownTable,
   // While the table grows or is rebuilt, this has the words that have yet to move.
-  old_board: Board? = none,
+  old_table: ShownTable? = none,
   hand: Hand? = none,
   // The word whose home is labeled. A displaced word is the subject until the step after it lands.
   subject: Text? = none,
@@ -24,31 +26,31 @@ pub data Scene {
   focus: Spot? = none,
 }
 
-pub fn board_of(slots: Slots) -> Board {
-  Board { slot_count: slots.slot_count(), entries: slots.entries(), markers: slots.markers() }
+pub fn shown_table_of(slots: Slots) -> ShownTable {
+  ShownTable { slot_count: slots.slot_count(), entries: slots.entries(), markers: slots.markers() }
 }
 
-pub fn Board.entry_at(self, spot: Spot) -> Entry? {
+pub fn ShownTable.entry_at(self, spot: Spot) -> Entry? {
   @entries.first_where(entry => entry.spot == spot)
 }
 
-pub fn Board.entry_of(self, word: Str) -> Entry? {
+pub fn ShownTable.entry_of(self, word: Str) -> Entry? {
   @entries.first_where(entry => entry.word == word)
 }
 
 // A chained word is always in its home slot, and any other is always at link 0.
-pub fn Board.distance(self, word: Str, spot: Spot) -> Int {
+pub fn ShownTable.distance(self, word: Str, spot: Spot) -> Int {
   gap(home_of(word, @slot_count), spot.slot, @slot_count) + spot.link
 }
 
-fn Board.put(edit self, word: Str, spot: Spot) {
+fn ShownTable.put(edit self, word: Str, spot: Spot) {
   @markers.retain(slot => slot != spot.slot)
   distance = @distance(word, spot)
   @entries.push(Entry { word, spot, distance })
 }
 
-// Takes a word off the board, and closes up its chain if it's in one.
-fn Board.lift(edit self, spot: Spot) -> Text {
+// Takes a word out of the table, and closes up its chain if it's in one.
+fn ShownTable.lift(edit self, spot: Spot) -> Text {
   index =
     @entries.find_where(entry => entry.spot == spot) else panic("a step lifts from an empty spot")
   for edit entry in @entries {
@@ -63,28 +65,28 @@ fn Board.lift(edit self, spot: Spot) -> Text {
 
 // The scene once this many of the turn's steps are done.
 pub fn scene_after(turn: Turn, done: Int) -> Scene {
-  var scene = Scene { board: board_of(turn.start.slots) }
+  var scene = Scene { table: shown_table_of(turn.start.slots) }
   for step in turn.steps[..done] { scene.play(step, turn.operation.word) }
   scene
 }
 
-pub fn Scene.is_rebuild(self) -> Bool { @old_board?.slot_count == @board.slot_count }
+pub fn Scene.is_rebuild(self) -> Bool { @old_table?.slot_count == @table.slot_count }
 
 // The table only needs a name while the old one is drawn too.
-pub fn Scene.board_name(self) -> Text? {
-  if @old_board is none { return none }
+pub fn Scene.table_name(self) -> Text? {
+  if @old_table is none { return none }
   if @is_rebuild() { "Fresh table" } else { "New table" }
 }
 
 // A word is still stored while it's displaced, or waiting in the old table.
 pub fn Scene.word_count(self) -> Int {
-  @board.entries.size + (@old_board?.entries.size else 0) + Int(@hand?.is_displaced else false)
+  @table.entries.size + (@old_table?.entries.size else 0) + Int(@hand?.is_displaced else false)
 }
 
 // The slots that are left once each stored word and marker has one. This doesn't suit chaining.
-pub fn Scene.empty_count(self) -> Int { @board.slot_count - @word_count() - @board.markers.size }
+pub fn Scene.empty_count(self) -> Int { @table.slot_count - @word_count() - @table.markers.size }
 
-pub fn Scene.home(self) -> Int? { @subject.map(word => home_of(word, @board.slot_count)) }
+pub fn Scene.home(self) -> Int? { @subject.map(word => home_of(word, @table.slot_count)) }
 
 fn Scene.play(edit self, step: Step, word: Str) {
   match step {
@@ -94,7 +96,7 @@ fn Scene.play(edit self, step: Step, word: Str) {
     :finish_lap | :have_room => @focus = none
     :place(spot) => @put_down(spot)
     :swap(slot) => {
-      richer = @board.lift(Spot { slot })
+      richer = @table.lift(Spot { slot })
       @put_down(Spot { slot })
       @hand = Hand { word: richer, slot, is_displaced: true }
       @subject = richer
@@ -102,27 +104,27 @@ fn Scene.play(edit self, step: Step, word: Str) {
     :take_out(spot) => @discard(spot)
     :leave_marker(slot) => {
       @discard(Spot { slot })
-      @board.markers.push(slot)
+      @table.markers.push(slot)
     }
     :shift_back(from, to) => {
       @look_at(Spot { slot: from })
-      shifted = @board.lift(Spot { slot: from })
-      @board.put(shifted, Spot { slot: to })
+      shifted = @table.lift(Spot { slot: from })
+      @table.put(shifted, Spot { slot: to })
       @focus = Spot { slot: to }
     }
-    :grow(slot_count) => self = Scene { board: Board { slot_count }, old_board: @board }
+    :grow(slot_count) => self = Scene { table: ShownTable { slot_count }, old_table: @table }
     :rebuild(_, _) => self = Scene {
-      board: Board { slot_count: @board.slot_count },
-      old_board: @board,
+      table: ShownTable { slot_count: @table.slot_count },
+      old_table: @table,
     }
     :move(moved, from, journey) => {
       // A chain is emptied from its front, so the word that moves is always the first link.
-      if edit @old_board is some(source) { _ = source.lift(Spot { slot: from }) }
+      if edit @old_table is some(source) { _ = source.lift(Spot { slot: from }) }
       for part in journey { @play(part, moved) }
-      (@subject, @focus) = (moved, @board.entry_of(moved)?.spot)
+      (@subject, @focus) = (moved, @table.entry_of(moved)?.spot)
     }
-    :drop_old_table => self = Scene { board: @board }
-    :finish(_) => (@hand, @subject, @focus) = (none, word, @board.entry_of(word)?.spot)
+    :drop_old_table => self = Scene { table: @table }
+    :finish(_) => (@hand, @subject, @focus) = (none, word, @table.entry_of(word)?.spot)
   }
 }
 
@@ -134,11 +136,11 @@ fn Scene.look_at(edit self, spot: Spot) {
 
 fn Scene.put_down(edit self, spot: Spot) {
   hand = @hand.take() else panic("a step puts down a word that isn't being carried")
-  @board.put(hand.word, spot)
+  @table.put(hand.word, spot)
   @focus = spot
 }
 
 fn Scene.discard(edit self, spot: Spot) {
-  _ = @board.lift(spot)
+  _ = @table.lift(spot)
   @hand = none
 }

@@ -20,8 +20,8 @@ fn check_playback(whole: Run, index: Int) {
 
   // It ends at the table that the operation really made.
   ending = scenes[turn.steps.size]
-  expect in_order(ending.board) == board_of(whole.table_after(index + 1).slots)
-  expect ending.hand is none and ending.old_board is none
+  expect in_order(ending.table) == shown_table_of(whole.table_after(index + 1).slots)
+  expect ending.hand is none and ending.old_table is none
 }
 
 // Each stored word is to be seen exactly once. The operation's own word becomes one of those at the
@@ -34,8 +34,8 @@ fn check_words(turn: Turn, played: [Step], scene: Scene) {
   if is_put_down { stored.push(own) }
   if is_taken_out { stored.retain(word => word != own) }
 
-  var seen = scene.board.entries.map(entry => entry.word), sought: Text? = none
-  if scene.old_board is some(source) { seen.append(source.entries.map(entry => entry.word)) }
+  var seen = scene.table.entries.map(entry => entry.word), sought: Text? = none
+  if scene.old_table is some(source) { seen.append(source.entries.map(entry => entry.word)) }
   if scene.hand is some(hand) {
     if hand.is_displaced { seen.push(hand.word) } else { sought = hand.word }
   }
@@ -51,34 +51,34 @@ fn check_words(turn: Turn, played: [Step], scene: Scene) {
 
 // What a step says that it met or did is what the scenes on each side of it show.
 fn check_step(step: Step, was: Scene, now: Scene) {
-  (board, held) = (was.board, was.hand?.word else "")
+  (table, held) = (was.table, was.hand?.word else "")
   match step {
     :go_home(slot) =>
-      expect now.home() == slot and slot == home_of(now.hand?.word else "", board.slot_count)
-    :pass_word(spot) => expect board.entry_at(spot) is some(entry) and entry.word != held
-    :meet_word(spot) | :take_out(spot) => expect board.entry_of(held)?.spot == spot
-    :meet_empty(spot) => expect board.entry_at(spot) is none and not board.markers.has(spot.slot)
-    :pass_marker(slot) => expect board.markers.has(slot)
-    :meet_richer(slot) | :swap(slot) => expect board.entry_at(Spot { slot }) is some(entry)
-      and entry.distance < board.distance(held, entry.spot)
-    :finish_lap => expect was.trail.size == board.slot_count
-    :place(spot) => expect was.trail.first_where(passed => board.entry_at(passed) is none) == spot
-    :leave_marker(slot) => expect board.entry_of(held)?.spot == Spot { slot }
-    :shift_back(from, to) => expect from == (to + 1) % board.slot_count
-    :stop_shifting(slot) => expect (board.entry_at(Spot { slot })?.distance else 0) == 0
-    :grow(slot_count) => expect now.old_board == board and slot_count == 2 * board.slot_count
+      expect now.home() == slot and slot == home_of(now.hand?.word else "", table.slot_count)
+    :pass_word(spot) => expect table.entry_at(spot) is some(entry) and entry.word != held
+    :meet_word(spot) | :take_out(spot) => expect table.entry_of(held)?.spot == spot
+    :meet_empty(spot) => expect table.entry_at(spot) is none and not table.markers.has(spot.slot)
+    :pass_marker(slot) => expect table.markers.has(slot)
+    :meet_richer(slot) | :swap(slot) => expect table.entry_at(Spot { slot }) is some(entry)
+      and entry.distance < table.distance(held, entry.spot)
+    :finish_lap => expect was.trail.size == table.slot_count
+    :place(spot) => expect was.trail.first_where(passed => table.entry_at(passed) is none) == spot
+    :leave_marker(slot) => expect table.entry_of(held)?.spot == Spot { slot }
+    :shift_back(from, to) => expect from == (to + 1) % table.slot_count
+    :stop_shifting(slot) => expect (table.entry_at(Spot { slot })?.distance else 0) == 0
+    :grow(slot_count) => expect now.old_table == table and slot_count == 2 * table.slot_count
     :rebuild(markers, empty) => {
-      expect now.old_board == board and now.board == Board { slot_count: board.slot_count }
-      expect markers == board.markers.size and empty == was.empty_count() and markers > empty
+      expect now.old_table == table and now.table == ShownTable { slot_count: table.slot_count }
+      expect markers == table.markers.size and empty == was.empty_count() and markers > empty
     }
     :move(word, from, _) => {
-      expect was.old_board is some(source) and source.entries.all(entry => entry.spot.slot >= from)
-      expect was.old_board?.entry_of(word)?.spot.slot == from
-      expect now.board.entries.size == board.entries.size + 1
-      expect now.board.entry_of(word) is some(entry) and now.focus == entry.spot
+      expect was.old_table is some(source) and source.entries.all(entry => entry.spot.slot >= from)
+      expect was.old_table?.entry_of(word)?.spot.slot == from
+      expect now.table.entries.size == table.entries.size + 1
+      expect now.table.entry_of(word) is some(entry) and now.focus == entry.spot
     }
-    :drop_old_table => expect was.old_board?.entries.size == 0
-    :have_room | :finish(_) => expect now.board == board
+    :drop_old_table => expect was.old_table?.entries.size == 0
+    :have_room | :finish(_) => expect now.table == table
   }
 
   // Each probe that's counted is drawn, and no other.
@@ -88,9 +88,9 @@ fn check_step(step: Step, was: Scene, now: Scene) {
 
 // The probes go on from home one at a time, and the word in hand keeps up with them.
 fn check_trail(scene: Scene, sought: Str, is_chained: Bool) {
-  home = home_of(sought, scene.board.slot_count)
+  home = home_of(sought, scene.table.slot_count)
   for far, spot in scene.trail {
-    slot = (home + far) % scene.board.slot_count
+    slot = (home + far) % scene.table.slot_count
     expect spot == if is_chained { Spot { slot: home, link: far } } else { Spot { slot } }
   }
 
@@ -143,7 +143,7 @@ test "while the table grows, one word moves in each step" {
   turn = run_text("add cat pig ram elm", each_strategy(), slot_count: 4).turns[3]
   var waiting = List<Int>()
   for done in 0..=turn.steps.size {
-    if scene_after(turn, done).old_board is some(smaller) { waiting.push(smaller.entries.size) }
+    if scene_after(turn, done).old_table is some(smaller) { waiting.push(smaller.entries.size) }
   }
 
   expect waiting == [3, 2, 1, 0]

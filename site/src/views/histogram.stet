@@ -5,7 +5,7 @@ import ./stage { hottest }
 
 // This follows the drawing step by step, so a word that's in hand or in the old table isn't in it.
 pub view DistancePanel() {
-  live entries = session.shown_scene.board.entries
+  live entries = session.shown_scene.table.entries
 
   <section class="panel distances" aria-label="Distance from home">
     <header><h2>"Distance from home"</h2></header>

@@ -6,12 +6,12 @@ import ../session
 
 pub view Fullness() {
   live words = session.shown_scene.word_count()
-  live slot_count = session.shown_scene.board.slot_count
-  live markers = session.shown_scene.board.markers.size
+  live slot_count = session.shown_scene.table.slot_count
+  live markers = session.shown_scene.table.markers.size
   live limit = session.open_plan.limit
 
   <div class="fullness">
-    if session.shown_scene.board_name() is some(name) { <strong>{name}</strong> }
+    if session.shown_scene.table_name() is some(name) { <strong>{name}</strong> }
     <p>
       <b>"{@words} in {@slot_count} slots"</b>
       " · {percent(@words, @slot_count)} full · grows past {capacity(@slot_count, @limit)}"
@@ -40,7 +40,7 @@ pub view HashStrip() {
 
   <div class="hash-strip">
     if @word is some(word) {
-      <Sum key={word} word={word} slot_count={session.shown_scene.board.slot_count}/>
+      <Sum key={word} word={word} slot_count={session.shown_scene.table.slot_count}/>
     }
   </div>
 }

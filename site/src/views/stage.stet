@@ -76,9 +76,9 @@ pub view Stage(shown: Scene, is_chained: Bool) {
         <text class="caption" x="20" y={caption.y + 14}>{caption.text}</text>
       }
       // A table fades in as a whole, so that a slot doesn't when it's scrolled to.
-      for board_id in @drawing.board_ids {
+      for table_id in @drawing.table_ids {
         <g class="cells">
-          for cell in @near_cells.filter(near => near.board_id == board_id) {
+          for cell in @near_cells.filter(near => near.table_id == table_id) {
             <SlotCell
               cell={cell}
               height={@drawing.cell_height()}
@@ -164,8 +164,8 @@ view Hops(trail: List<Point>) {
 
 // What a screen reader says in place of the drawing.
 fn describe(shown: Scene) -> Text {
-  entries = shown.board.entries.sorted_by(entry => (entry.spot.slot, entry.spot.link))
+  entries = shown.table.entries.sorted_by(entry => (entry.spot.slot, entry.spot.link))
   parts = entries.map(entry => "{entry.word} in {entry.spot.slot}")
-    + shown.board.markers.sorted().map(slot => "a marker in {slot}")
-  "{shown.board.slot_count} slots: {if parts.is_empty() { "all empty" } else { parts.join(", ") }}"
+    + shown.table.markers.sorted().map(slot => "a marker in {slot}")
+  "{shown.table.slot_count} slots: {if parts.is_empty() { "all empty" } else { parts.join(", ") }}"
 }
