@@ -94,7 +94,7 @@ fn outcome_of(whole: Run, index: Int) -> Outcome {
   for slot in words.slots.markers() { slots[slot].push("†") }
   Outcome {
     was_there: whole.turns[index].steps.last() == :finish(true),
-    was_rebuilt: whole.turns[index].rebuilds(),
+    was_rebuilt: whole.turns[index].rehash() == :rebuild,
     word_count: words.word_count,
     slots: slots.map(chain => chain.join(" ")),
   }

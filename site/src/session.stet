@@ -6,7 +6,7 @@ import ./rules/bookmark { Bookmark }
 import ./rules/hash_table { FirstSlotCount, LimitPercent }
 import ./rules/plan { Operation, Plan, Verb, check_length }
 import ./rules/run { Run, Turn }
-import ./rules/scene { Scene, shown_table_of, scene_after }
+import ./rules/scene { Scene, scene_after, shown_table_of }
 import ./rules/slots { Strategy }
 
 pub table Speed | label: Str | step_time: Duration | glide_ms: Int {

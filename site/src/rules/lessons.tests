@@ -33,7 +33,7 @@ test "the last lesson opens at a rebuild, which brings a word home and shortens 
   expect all.map(lesson => Int(lesson.start.saved_plan.clears_markers)) == [0, 0, 0, 0, 0, 0, 1]
   expect all[1].answer.contains("“{all[6].title}”")
   (whole, opening) = (run_of("Rebuilding"), all[6].start.turn_index)
-  expect whole.turns[opening].rebuilds()
+  expect whole.turns[opening].rehash() == :rebuild
   expect farthest(whole.table_after(opening).slots.entries()) == 3
   expect farthest(whole.table_after(opening + 1).slots.entries()) == 0
   expect whole.turns[8..].map(turn => "{turn.operation.label()} {count_probes(turn.steps)}")

@@ -34,7 +34,10 @@ pub fn excerpt_for(turn: Turn, index: Int) -> Excerpt {
   cue = cue_of(turn.steps[index], turn.operation.verb)
   is_displaced = scene_after(turn, index).hand?.is_displaced else false
   if is_displaced and excerpt_at(lines, "displaced.{cue}") is some(found) { return found }
-  if turn.rebuilds() and excerpt_at(lines, "rebuilding.{cue}") is some(found) { return found }
+  if turn.rehash() == :rebuild and excerpt_at(lines, "rebuilding.{cue}") is some(found) {
+    return found
+  }
+
   excerpt_at(lines, "{turn.start.slots.strategy().name}.{cue}")
     else excerpt_at(lines, cue)
     else panic("the listing has no line for a step")

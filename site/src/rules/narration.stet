@@ -1,7 +1,7 @@
 // Says in words what each step does, and why.
 import ./hashing { home_of }
 import ./run { Turn }
-import ./scene { Scene, scene_after }
+import ./scene { Moving, Scene, scene_after }
 import ./slots { Strategy }
 import ./steps { Entry, Spot, Step, count_probes }
 
@@ -165,19 +165,24 @@ fn Narrator.move(self, word: Str, from: Int, journey: [Step]) -> Remark {
     "which is taken, so it goes on to slot {entry.spot.slot}"
   }
 
-  its_home = if @turn.rebuilds() { "Its home is still" } else { "Its new home is" }
+  its_home = match @moving().rehash {
+    :growth => "Its new home is"
+    :rebuild => "Its home is still"
+  }
+
   Remark("Move “{word}”", "It leaves old slot {from}. {its_home} slot {home}, {landing}.")
 }
 
 fn Narrator.drop_old_table(self) -> Remark {
-  markers = @was.old_table?.markers.size else panic("a step drops a table that isn't there")
+  markers = @moving().old_table.markers.size
   extra = if markers > 0 { ", along with its {markers.with_noun("marker", "markers")}" } else { "" }
   headline = if @now.word_count() == 0 { "No word to move" } else { "Every word has moved" }
-  if @turn.rebuilds() {
-    return Remark(headline, "The old table is thrown away{extra}. The fresh one has none.")
+  ending = match @moving().rehash {
+    :growth => "Now back to “{@word}”."
+    :rebuild => "The fresh one has none."
   }
 
-  Remark(headline, "The old table is thrown away{extra}. Now back to “{@word}”.")
+  Remark(headline, "The old table is thrown away{extra}. {ending}")
 }
 
 fn Narrator.finish(self, was_there: Bool) -> Remark {
@@ -190,13 +195,10 @@ fn Narrator.finish(self, was_there: Bool) -> Remark {
     (:remove, false) => "There’s no “{@word}” to remove"
   }
 
-  has_grown = @now.table.slot_count > @turn.start.slots.slot_count()
-  extra = if has_grown {
-    ", counting the move to a larger table"
-  } else if @turn.rebuilds() {
-    ", counting the rebuild"
-  } else {
-    ""
+  extra = match @turn.rehash() {
+    some(:growth) => ", counting the move to a larger table"
+    some(:rebuild) => ", counting the rebuild"
+    none => ""
   }
 
   Remark(headline, "That took {count_probes(@turn.steps).with_noun("probe", "probes")}{extra}.")
@@ -205,6 +207,10 @@ fn Narrator.finish(self, was_there: Bool) -> Remark {
 fn Narrator.is_displaced(self) -> Bool { @was.hand?.is_displaced else false }
 
 fn Narrator.is_lap_over(self) -> Bool { @now.trail.size == @now.table.slot_count }
+
+fn Narrator.moving(self) -> read Moving {
+  @was.moving else panic("a step is about an old table that isn't there")
+}
 
 fn Narrator.resident(self, spot: Spot) -> Entry {
   @was.table.entry_at(spot) else panic("a step is about a word that isn't there")

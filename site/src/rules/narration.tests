@@ -87,8 +87,8 @@ test "no rebuild is called growing, and nothing else is called a rebuild" (
   for turn in Run(churning_plan(seed, length: length), :linear).turns {
     remarks = List.filled_by(turn.steps.size, index => narrate(turn, index))
     told = remarks.map(remark => "{remark.headline}: {remark.detail}").join(" ")
-    expect told.contains("rebuild") == turn.rebuilds()
-    if turn.rebuilds() {
+    expect told.contains("rebuild") == (turn.rehash() == :rebuild)
+    if turn.rehash() == :rebuild {
       expect not ["grow", "larger", "Too full", "new home"].any(phrase => told.contains(phrase))
     }
   }

@@ -1,6 +1,6 @@
 // Where each part of a scene goes in the drawing. Slots run in rows, and chains hang below them.
-import ./scene { ShownTable, Scene }
-import ./steps { Spot }
+import ./scene { Scene, ShownTable }
+import ./steps { Rehash, Spot }
 
 pub const pitch = 108
 pub const cell_width = 100
@@ -57,16 +57,14 @@ pub fn Picture.cells_near(self, heights: [Int], reach: Int) -> List<Cell> {
 }
 
 pub fn Picture.new(scene: Scene, is_chained: Bool, columns: Int) -> Picture {
-  var picture = Picture { is_chained, is_moving: scene.old_table is not none, columns }
-  if scene.old_table is some(source) and scene.table_name() is some(name) {
-    // A table's id is its size, which in a rebuild isn't enough to tell the two apart.
-    id_prefix = if scene.is_rebuild() { "old " } else { "" }
-    picture.add_caption("Old table", source)
-    _ = picture.add_table(source, is_old: true, id_prefix: id_prefix)
+  var picture = Picture { is_chained, is_moving: scene.moving is not none, columns }
+  if scene.moving is some(moving) and scene.table_name() is some(name) {
+    picture.add_caption("Old table", moving.old_table)
+    _ = picture.add_table(moving.old_table, :left_by(moving.rehash))
     picture.add_caption(name, scene.table)
   }
 
-  tops = picture.add_table(scene.table)
+  tops = picture.add_table(scene.table, :current)
 
   // A search looks past the end of a chain, into the next row's lane. The last row has none.
   if is_chained and not picture.is_moving { picture.height += link_pitch }
@@ -91,15 +89,22 @@ fn Picture.add_caption(edit self, name: Str, table: ShownTable) {
   @height += caption_height
 }
 
+// Which of a scene's tables this is: the one in use, or the old one that a rehash is leaving.
+type Role = current | left_by(Rehash)
+
+// A table that keeps its id from one picture to the next glides to its place, and any other fades
+// in. So an outgrown table stays as the old one, but a rebuilt table stays as the fresh one.
+fn id_of(role: Role, slot_count: Int) -> Text {
+  match role {
+    :current | :left_by(:growth) => "{slot_count}"
+    :left_by(:rebuild) => "old {slot_count}"
+  }
+}
+
 // Returns the point of each slot.
-fn Picture.add_table(
-  edit self,
-  table: ShownTable,
-  is_old: Bool = false,
-  id_prefix: Str = "",
-) -> List<Point> {
+fn Picture.add_table(edit self, table: ShownTable, role: Role) -> List<Point> {
+  (table_id, is_old) = (id_of(role, table.slot_count), role is :left_by(_))
   left = (@width() - (min(@columns, table.slot_count) - 1) * pitch) / 2
-  table_id = "{id_prefix}{table.slot_count}"
   @table_ids.push(table_id)
   var tops = List<Point>()
   for first in 0..table.slot_count by @columns {

@@ -1,4 +1,4 @@
-import ./helpers { in_order }
+import ./helpers { in_order, run_text }
 import ./run { Run, Turn }
 import ./scene { scene_after }
 import ./slots { Strategy }
@@ -44,7 +44,27 @@ test "a picture reads back as its scene, and no word hides another" (
 
 test "the two tables of a rebuild are drawn apart" (seed: Int, length: Length, is_narrow: Bool) {
   turns = Run(churning_plan(seed, length: length), :linear).turns
-  if turns.last_where(it => it.rebuilds()) is some(turn) { check_pictures(turn, is_narrow) }
+  if turns.last_where(it => it.rehash() == :rebuild) is some(turn) {
+    check_pictures(turn, is_narrow)
+  }
+}
+
+// The ids of the tables that are drawn, each time that they change.
+fn ids_through(turn: Turn) -> List<Text> {
+  var frames = List<Text>()
+  for done in 1..=turn.steps.size {
+    frame = Picture(scene_after(turn, done), false, 8).table_ids.join(", ")
+    if frames.last() != frame { frames.push(frame) }
+  }
+
+  frames
+}
+
+test "an outgrown table stays on as the old one, and a rebuilt one as the fresh one" {
+  text = "add a b c d; remove a; add e f"
+  whole = run_text(text, :linear, slot_count: 4, limit: 100, clears_markers: true)
+  expect ids_through(whole.turns[4]) == ["4", "old 4, 4", "4"]
+  expect ids_through(whole.turns[6]) == ["4", "4, 8", "8"]
 }
 
 fn check_pictures(turn: Turn, is_narrow: Bool) {
@@ -52,7 +72,8 @@ fn check_pictures(turn: Turn, is_narrow: Bool) {
     scene = scene_after(turn, done)
     picture = Picture(scene, turn.start.slots is :chaining(_), if is_narrow { 4 } else { 8 })
     expect read_table(picture) == in_order(scene.table)
-    expect read_table(picture, is_old: true) == scene.old_table.map(in_order)
+    expect read_table(picture, is_old: true)
+      == scene.moving.map(moving => in_order(moving.old_table))
 
     in_hand = picture.tokens.filter(token => token.distance is none).map(token => token.word)
     expect in_hand.size <= 1 and in_hand.first() == scene.hand?.word

@@ -3,15 +3,17 @@ import ./hash_table { HashTable, LimitPercent, slots_needed }
 import ./hashing { home_of }
 import ./plan { Operation, Plan }
 import ./slots { Strategy }
-import ./steps { Entry, Step, probes_in, rebuilds_in }
+import ./steps { Entry, Rehash, Step, probes_in, rebuilds_in }
 
 // One operation, with the table that it began with and the steps that it took.
 pub data Turn { operation: Operation, start: HashTable, steps: List<Step> }
 
-pub fn Turn.rebuilds(self) -> Bool {
-  claim result == (rebuilds_in(@steps) > 0)
+// Why this operation moves every word, if it does. No operation has both reasons.
+pub fn Turn.rehash(self) -> Rehash? {
+  claim (result == :rebuild) == (rebuilds_in(@steps) > 0)
 
-  @steps.any(step => step is :rebuild(_, _))
+  if @steps.any(step => step is :rebuild(_, _)) { return :rebuild }
+  if @steps.any(step => step is :grow(_)) { :growth } else { none }
 }
 
 // Other files can't make or change one, so the claims of `Run.new` hold for any that the page has.

@@ -26,7 +26,7 @@ test "an empty sequence leaves the table that was asked for" {
 }
 
 fn causes(whole: Run) -> List<Text> {
-  whole.turns.filter(turn => turn.rebuilds()).map(turn => turn.operation.label())
+  whole.turns.filter(turn => turn.rehash() == :rebuild).map(turn => turn.operation.label())
 }
 
 fn moves(turn: Turn) -> Text {

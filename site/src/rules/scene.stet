@@ -3,7 +3,7 @@
 import ./hashing { SlotCount, gap, home_of }
 import ./run { Turn }
 import ./slots { Slots }
-import ./steps { Entry, Spot, Step }
+import ./steps { Entry, Rehash, Spot, Step }
 
 // A table as it's seen: where its words and markers are. Partway through an operation, it may break
 // rules that a `HashTable` always keeps.
@@ -13,10 +13,12 @@ pub data ShownTable { slot_count: SlotCount, entries: List<Entry> = [], markers:
 // a poorer word has just taken its place.
 pub data Hand { word: Text, slot: Int, is_displaced: Bool = false }
 
+// A rehash that's under way. The old table has the words that have yet to move.
+pub data Moving { rehash: Rehash, old_table: ShownTable }
+
 pub data Scene {
   table: ShownTable,
-  // While the table grows or is rebuilt, this has the words that have yet to move.
-  old_table: ShownTable? = none,
+  moving: Moving? = none,
   hand: Hand? = none,
   // The word whose home is labeled. A displaced word is the subject until the step after it lands.
   subject: Text? = none,
@@ -70,17 +72,18 @@ pub fn scene_after(turn: Turn, done: Int) -> Scene {
   scene
 }
 
-pub fn Scene.is_rebuild(self) -> Bool { @old_table?.slot_count == @table.slot_count }
-
 // The table only needs a name while the old one is drawn too.
 pub fn Scene.table_name(self) -> Text? {
-  if @old_table is none { return none }
-  if @is_rebuild() { "Fresh table" } else { "New table" }
+  match (try @moving).rehash {
+    :growth => "New table"
+    :rebuild => "Fresh table"
+  }
 }
 
 // A word is still stored while it's displaced, or waiting in the old table.
 pub fn Scene.word_count(self) -> Int {
-  @table.entries.size + (@old_table?.entries.size else 0) + Int(@hand?.is_displaced else false)
+  waiting = @moving?.old_table.entries.size else 0
+  @table.entries.size + waiting + Int(@hand?.is_displaced else false)
 }
 
 // The slots that are left once each stored word and marker has one. This doesn't suit chaining.
@@ -112,20 +115,21 @@ fn Scene.play(edit self, step: Step, word: Str) {
       @table.put(shifted, Spot { slot: to })
       @focus = Spot { slot: to }
     }
-    :grow(slot_count) => self = Scene { table: ShownTable { slot_count }, old_table: @table }
-    :rebuild(_, _) => self = Scene {
-      table: ShownTable { slot_count: @table.slot_count },
-      old_table: @table,
-    }
+    :grow(slot_count) => @begin_moving(:growth, slot_count)
+    :rebuild(_, _) => @begin_moving(:rebuild, @table.slot_count)
     :move(moved, from, journey) => {
       // A chain is emptied from its front, so the word that moves is always the first link.
-      if edit @old_table is some(source) { _ = source.lift(Spot { slot: from }) }
+      if edit @moving is some(moving) { _ = moving.old_table.lift(Spot { slot: from }) }
       for part in journey { @play(part, moved) }
       (@subject, @focus) = (moved, @table.entry_of(moved)?.spot)
     }
     :drop_old_table => self = Scene { table: @table }
     :finish(_) => (@hand, @subject, @focus) = (none, word, @table.entry_of(word)?.spot)
   }
+}
+
+fn Scene.begin_moving(edit self, rehash: Rehash, slot_count: SlotCount) {
+  self = Scene { table: ShownTable { slot_count }, moving: Moving { rehash, old_table: @table } }
 }
 
 fn Scene.look_at(edit self, spot: Spot) {

@@ -18,10 +18,18 @@ fn check_playback(whole: Run, index: Int) {
     check_subject(step, sought, scenes[done], scenes[done + 1])
   }
 
+  // The turn and its scenes agree on why the words move, and it's growth just if the size changes.
+  for scene in scenes {
+    if scene.moving is some(moving) { expect moving.rehash == turn.rehash() }
+  }
+
+  expect (turn.rehash() == :growth)
+    == (whole.table_after(index + 1).slots.slot_count() > turn.start.slots.slot_count())
+
   // It ends at the table that the operation really made.
   ending = scenes[turn.steps.size]
   expect in_order(ending.table) == shown_table_of(whole.table_after(index + 1).slots)
-  expect ending.hand is none and ending.old_table is none
+  expect ending.hand is none and ending.moving is none
 }
 
 // Each stored word is to be seen exactly once. The operation's own word becomes one of those at the
@@ -35,7 +43,10 @@ fn check_words(turn: Turn, played: [Step], scene: Scene) {
   if is_taken_out { stored.retain(word => word != own) }
 
   var seen = scene.table.entries.map(entry => entry.word), sought: Text? = none
-  if scene.old_table is some(source) { seen.append(source.entries.map(entry => entry.word)) }
+  if scene.moving?.old_table is some(source) {
+    seen.append(source.entries.map(entry => entry.word))
+  }
+
   if scene.hand is some(hand) {
     if hand.is_displaced { seen.push(hand.word) } else { sought = hand.word }
   }
@@ -66,18 +77,21 @@ fn check_step(step: Step, was: Scene, now: Scene) {
     :leave_marker(slot) => expect table.entry_of(held)?.spot == Spot { slot }
     :shift_back(from, to) => expect from == (to + 1) % table.slot_count
     :stop_shifting(slot) => expect (table.entry_at(Spot { slot })?.distance else 0) == 0
-    :grow(slot_count) => expect now.old_table == table and slot_count == 2 * table.slot_count
+    :grow(slot_count) =>
+      expect now.moving?.old_table == table and slot_count == 2 * table.slot_count
     :rebuild(markers, empty) => {
-      expect now.old_table == table and now.table == ShownTable { slot_count: table.slot_count }
+      expect now.moving?.old_table == table
+        and now.table == ShownTable { slot_count: table.slot_count }
       expect markers == table.markers.size and empty == was.empty_count() and markers > empty
     }
     :move(word, from, _) => {
-      expect was.old_table is some(source) and source.entries.all(entry => entry.spot.slot >= from)
-      expect was.old_table?.entry_of(word)?.spot.slot == from
+      expect was.moving?.old_table is some(source)
+        and source.entries.all(entry => entry.spot.slot >= from)
+      expect was.moving?.old_table.entry_of(word)?.spot.slot == from
       expect now.table.entries.size == table.entries.size + 1
       expect now.table.entry_of(word) is some(entry) and now.focus == entry.spot
     }
-    :drop_old_table => expect was.old_table?.entries.size == 0
+    :drop_old_table => expect was.moving?.old_table.entries.size == 0
     :have_room | :finish(_) => expect now.table == table
   }
 
@@ -143,7 +157,9 @@ test "while the table grows, one word moves in each step" {
   turn = run_text("add cat pig ram elm", each_strategy(), slot_count: 4).turns[3]
   var waiting = List<Int>()
   for done in 0..=turn.steps.size {
-    if scene_after(turn, done).old_table is some(smaller) { waiting.push(smaller.entries.size) }
+    if scene_after(turn, done).moving?.old_table is some(smaller) {
+      waiting.push(smaller.entries.size)
+    }
   }
 
   expect waiting == [3, 2, 1, 0]

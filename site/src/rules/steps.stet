@@ -11,6 +11,10 @@ pub data Entry { word: Text, spot: Spot, distance: Int }
 // is a slot, or for chaining, a link of the home slot's chain.
 pub type Search = found(at: Int) | opening(at: Int) | no_room
 
+// The two reasons for moving every word to another table. Growth is to one of twice the size, and a
+// rebuild, which clears the markers, to one of the same size. Each begins with a step of its own.
+pub type Rehash = growth | rebuild
+
 pub type Step =
   | go_home(slot: Int)
   | pass_word(spot: Spot)

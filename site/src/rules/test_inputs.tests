@@ -25,7 +25,7 @@ test "varied plans reach the cases that are easy to miss" {
 
 test "churning plans rebuild after adds and removes, in tables that have grown too" {
   turns = List.filled_by(50, seed => Run(churning_plan(seed), :linear)).flat_map(it => it.turns)
-  rebuilt = turns.filter(turn => turn.rebuilds())
+  rebuilt = turns.filter(turn => turn.rehash() == :rebuild)
   for verb in [Verb.add, :remove] {
     expect rebuilt.count(turn => turn.operation.verb == verb) > 30
   }
