@@ -3,8 +3,7 @@ import router
 import extra/undo
 import ./address
 import ./rules/bookmark { Bookmark }
-import ./rules/hash_table { FirstSlotCount, LimitPercent }
-import ./rules/plan { Operation, Plan, Verb, check_length }
+import ./rules/plan { Operation, Plan, Setting, Verb, check_length }
 import ./rules/run { Run, Turn }
 import ./rules/scene { Scene, scene_after, shown_table_of }
 import ./rules/slots { Strategy }
@@ -27,13 +26,15 @@ pub var turn_index = @opening.turn_index
 pub var step_index = 0
 
 // Undo brings back a plan, and the place that had been reached in it.
-var history = undo.History<Bookmark>.new()
+var undo_stack = undo.History<Bookmark>.new()
 
-// A drag of the slider makes many changes, so Undo takes back a run of changes to the limit as one.
-var is_sliding = false
+type Change = limit | other
 
-pub live can_undo = @history.can_undo()
-pub live can_redo = @history.can_redo()
+// This is none if the page has gone to another place since, as by Undo, Back or a lesson.
+var latest_change: Change? = none
+
+pub live can_undo = @undo_stack.can_undo()
+pub live can_redo = @undo_stack.can_redo()
 
 pub live runs = Strategy.all.map(each_strategy => Run(@open_plan, each_strategy))
 pub live shown_run = @runs[Int(@strategy)]
@@ -81,7 +82,7 @@ task follow_back_and_forward {
 task forget_changes_on_leaving {
   loop {
     await Window.wait_for(["popstate", "pagehide"])
-    @history.clear()
+    @undo_stack.clear()
   }
 }
 
@@ -135,21 +136,11 @@ pub fn choose_strategy(chosen: Strategy) {
   if chosen != @strategy { rerun(@open_plan, chosen) }
 }
 
-pub fn choose_slot_count(slot_count: FirstSlotCount) {
-  if slot_count == @open_plan.slot_count { return }
-  remember()
-  rerun(Plan { ..@open_plan, slot_count }, @strategy)
-}
-
-pub fn choose_limit(limit: LimitPercent) {
-  if not @is_sliding { remember() }
-  @is_sliding = true
-  rerun(Plan { ..@open_plan, limit }, @strategy)
-}
-
-pub fn choose_clearing(clears_markers: Bool) {
-  remember()
-  rerun(Plan { ..@open_plan, clears_markers }, @strategy)
+pub fn choose(setting: Setting) {
+  // Of the three controls, only a size's button can be used to choose what's already chosen.
+  if setting == :slot_count(@open_plan.slot_count) { return }
+  remember(change: if setting is :limit(_) { :limit } else { :other })
+  rerun(@open_plan.with_setting(setting), @strategy)
 }
 
 // In another table the same operation takes other steps, so it starts again unless it was over.
@@ -196,24 +187,25 @@ pub fn open(place: Bookmark) {
 
 pub fn undo_change() {
   var place = current_place()
-  if @history.undo(edit place) { go_to(place) }
+  if @undo_stack.undo(edit place) { go_to(place) }
 }
 
 pub fn redo_change() {
   var place = current_place()
-  if @history.redo(edit place) { go_to(place) }
+  if @undo_stack.redo(edit place) { go_to(place) }
 }
 
 fn go_to(place: Bookmark) {
   (@open_plan, @strategy) = (place.saved_plan, place.strategy)
   (@turn_index, @step_index) = (place.turn_index, place.step_index)
-  (@is_playing, @is_sliding) = (false, false)
+  (@is_playing, @latest_change) = (false, none)
 }
 
-fn remember() {
+// Changes of the limit in a row share one Undo, since a drag of the slider makes many.
+fn remember(change: Change = :other) {
   place = current_place()
-  @history.record(place)
-  @is_sliding = false
+  if not (change is :limit and @latest_change == :limit) { @undo_stack.record(place) }
+  @latest_change = change
 }
 
 fn current_place() -> Bookmark {

@@ -165,6 +165,29 @@ test "changes of the limit with another change between them each have an Undo" {
   expect tab.is_disabled("Undo")
 }
 
+test "a change of the limit has its own Undo after an Undo, or a lesson that's already open" {
+  tab = open_tab("/")
+  tab.type("Fullness limit", "100")
+  if each(true, false) {
+    tab.click("Undo")
+  } else {
+    tab.type("Fullness limit", "75")
+    tab.click("Collisions")
+  }
+
+  tab.click("Chaining")
+  tab.type("Fullness limit", "55")
+  tab.click("Undo")
+  expect limit_shown(tab) == "75%" and strategy_shown(tab) == "Chaining"
+}
+
+test "pressing the first size that's already chosen changes nothing, and has no Undo" {
+  tab = open_tab("/")
+  tab.click("Next step")
+  tab.click("8 slots")
+  expect tab.is_visible("Step 2 of 8") and tab.is_disabled("Undo")
+}
+
 test "the rebuild setting runs the sequence again, and follows Undo, Redo and a reload" {
   tab = open_clogged()
   finish(tab)

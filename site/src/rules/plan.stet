@@ -18,8 +18,18 @@ pub data Plan {
   clears_markers: Bool = false,
 }
 
+pub type Setting = slot_count(FirstSlotCount) | limit(LimitPercent) | clears_markers(Bool)
+
 // Something that's wrong with what was typed, and the line that it's on, counted from 1.
 pub data Mistake { message: Text, line: Size = 1 }
+
+pub fn Plan.with_setting(self, setting: Setting) -> Plan {
+  match setting {
+    :slot_count(slot_count) => Plan { ..self, slot_count }
+    :limit(limit) => Plan { ..self, limit }
+    :clears_markers(clears_markers) => Plan { ..self, clears_markers }
+  }
+}
 
 pub fn Operation.label(self) -> Text { "{@verb.name} {@word}" }
 

@@ -18,7 +18,7 @@ pub view Settings() {
       max="100"
       step="5"
       value={session.open_plan.limit}
-      on.input={session.choose_limit(value)}
+      on.input={session.choose(:limit(value))}
       on.keydown.left={event.stop_propagation()}
       on.keydown.right={event.stop_propagation()}
     />
@@ -30,7 +30,7 @@ pub view Settings() {
             class="small"
             aria-label="{slot_count} slots"
             aria-pressed={slot_count == session.open_plan.slot_count}
-            on.click={session.choose_slot_count(slot_count)}
+            on.click={session.choose(:slot_count(slot_count))}
           >
             "{slot_count}"
           </button>
@@ -43,7 +43,7 @@ pub view Settings() {
         type="checkbox"
         aria-describedby="rebuild-hint"
         checked={session.open_plan.clears_markers}
-        on.change={session.choose_clearing(checked)}
+        on.change={session.choose(:clears_markers(checked))}
       />
     </label>
     <small id="rebuild-hint" class="muted">
