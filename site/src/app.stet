@@ -3,7 +3,7 @@ import icons { Icon }
 import widgets/shortcuts
 import widgets/toasts
 import widgets/tooltips
-import ./session
+import ./session/browser_history
 import ./views/board { BoardPanel }
 import ./views/code { CodePanel }
 import ./views/comparison { Comparison }
@@ -17,7 +17,7 @@ import ./views/transport
 action copy_link() {
   skip if running
 
-  session.save_address()
+  browser_history.save_address()
   if await Clipboard.write("{window.origin}{Window.address()}") {
     toasts.show("Copied a link to this operation.", kind: :success)
   } else {

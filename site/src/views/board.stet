@@ -2,7 +2,7 @@
 import browser
 import widgets/tabs
 import ../rules/slots { Strategy }
-import ../session
+import ../session/playback
 import ./readouts { Fullness, HashStrip, Narration }
 import ./stage { Stage }
 import ./transport { Control, Transport, press }
@@ -12,15 +12,15 @@ pub view BoardPanel() {
     id="board"
     class="board dark"
     aria-label="The table"
-    style.--glide="{session.speed.glide_ms}ms"
+    style.--glide="{playback.speed.glide_ms}ms"
   >
     <header on.mount={element.on_keydown(key => skip_on_shift_arrow(key), capture: true)}>
       <tabs.Tabs
         id="strategy"
         aria-label="Strategy"
         items={Strategy.all}
-        selected={session.strategy}
-        on.select={session.choose_strategy(value)}
+        selected={playback.strategy}
+        on.select={playback.choose_strategy(value)}
       >
         view label(strategy) { {strategy.label} }
       </tabs.Tabs>
@@ -33,7 +33,7 @@ pub view BoardPanel() {
         <Narration/>
         <HashStrip/>
       </div>
-      <Stage shown={session.shown_scene} is_chained={session.strategy is :chaining}/>
+      <Stage shown={playback.shown_scene} is_chained={playback.strategy is :chaining}/>
     </tabs.Panel>
   </section>
 }

@@ -1,7 +1,7 @@
 import extra/code_view
 import widgets/dialog
 import ../rules/listing { excerpt_for, program }
-import ../session
+import ../session/playback
 
 pub view CodePanel() {
   var shows_program = false
@@ -17,8 +17,8 @@ pub view CodePanel() {
       on.keydown.left={event.stop_propagation()}
       on.keydown.right={event.stop_propagation()}
     >
-      if session.turn is some(turn) {
-        excerpt = excerpt_for(turn, session.step_index)
+      if playback.turn is some(turn) {
+        excerpt = excerpt_for(turn, playback.step_index)
         <code_view.Lines text={excerpt.code} language="python" marked={excerpt.marked}/>
       } else {
         <p class="muted">"Each step lights the lines that take it."</p>
@@ -30,7 +30,7 @@ pub view CodePanel() {
         aria-label="The whole program"
         on.close={@shows_program = false}
       >
-        <code_view.Code text={program(session.open_plan.clears_markers)} title="hash_table.py"/>
+        <code_view.Code text={program(playback.open_plan.clears_markers)} title="hash_table.py"/>
         <footer><button on.click={@shows_program = false}>"Close"</button></footer>
       </dialog.Dialog>
     }

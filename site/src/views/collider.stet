@@ -1,12 +1,12 @@
 import ../rules/collisions { find_collisions }
 import ../rules/hashing { home_of }
-import ../session
+import ../session/playback
 
 // Offers words that collide with `word`. They'd join the end of the sequence, so they follow the
 // table as it is there.
 pub view Collider(word: Text, round: Size, on.add: Text, on.close) {
-  live found = find_collisions(session.shown_run.end, word, round)
-  live size = session.shown_run.end.slots.slot_count()
+  live found = find_collisions(playback.shown_run.end, word, round)
+  live size = playback.shown_run.end.slots.slot_count()
   live later = @found.later_slot_count
 
   <div class="collider" role="status">

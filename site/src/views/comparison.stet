@@ -4,7 +4,7 @@ import extra/data_table { column }
 import ../rules/run { Run }
 import ../rules/spread { average, average_miss, bar_counts, farthest }
 import ../rules/steps { Entry, count_probes }
-import ../session
+import ../session/playback
 import ./histogram { Histogram }
 
 pub data Score {
@@ -20,9 +20,9 @@ pub data Score {
 pub Score is fields.Fields
 
 pub view Comparison() {
-  live done = min(session.turn_index + 1, session.open_plan.operations.size)
-  live scores = session.runs.map(whole => score_of(whole, @done))
-  live entries = Map.of(session.runs, whole => (name_of(whole), entries_of(whole, @done)))
+  live done = min(playback.turn_index + 1, playback.open_plan.operations.size)
+  live scores = playback.runs.map(whole => score_of(whole, @done))
+  live entries = Map.of(playback.runs, whole => (name_of(whole), entries_of(whole, @done)))
   live tallest = @entries.values().flat_map(all => bar_counts(all)).max() else 0
   live columns = [
     column("strategy", "Strategy", sortable: false),
@@ -45,7 +45,7 @@ pub view Comparison() {
   >
     <header>
       <h2>"All three, side by side"</h2>
-      if session.turn is some(turn) {
+      if playback.turn is some(turn) {
         <p class="muted">"After operation {@done}, {turn.operation.label()}"</p>
       }
     </header>

@@ -1,7 +1,8 @@
 // Where words are typed.
 import icons { Icon }
 import ../rules/plan { Mistake, Verb, read_words }
-import ../session
+import ../session/changes
+import ../session/playback
 import ./board { show_board }
 import ./collider { Collider }
 
@@ -30,7 +31,7 @@ pub view Composer() {
 
   fn look_for_collisions() {
     words = read_words(@typed) catch mistake { return complain(mistake) }
-    word: Text = words.last() else session.turn?.operation.word else "cat"
+    word: Text = words.last() else playback.turn?.operation.word else "cat"
     @round = if @target == word { @round + 1 } else { 0 }
     (@problem, @target) = (none, word)
   }
@@ -80,5 +81,5 @@ fn append_words(verb: Verb, text: Str) {
     fail Mistake { message: "Type a word to {verb.name}, or several." }
   }
 
-  session.append(verb, words)
+  changes.append(verb, words)
 }

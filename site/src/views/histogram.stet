@@ -1,11 +1,11 @@
 import ../rules/spread { average, bar_counts, farthest, last_bar }
 import ../rules/steps { Entry }
-import ../session
+import ../session/playback
 import ./stage { hottest }
 
 // This follows the drawing step by step, so a word that's in hand or in the old table isn't in it.
 pub view DistancePanel() {
-  live entries = session.shown_scene.table.entries
+  live entries = playback.shown_scene.table.entries
 
   <section class="panel distances" aria-label="Distance from home">
     <header><h2>"Distance from home"</h2></header>
@@ -14,7 +14,7 @@ pub view DistancePanel() {
       if @entries.is_empty() {
         "No words are in this table yet."
       } else {
-        unit = if session.strategy is :chaining {
+        unit = if playback.strategy is :chaining {
           "Links past the first"
         } else {
           "Slots past home"

@@ -1,9 +1,10 @@
 import ../rules/lessons
-import ../session
+import ../session/changes
+import ../session/playback
 
 // A lesson stays open while its settings are played with, but not once its words have changed.
 live open_lesson = lessons.all.first_where(
-  lesson => lesson.start.saved_plan.operations == session.open_plan.operations
+  lesson => lesson.start.saved_plan.operations == playback.open_plan.operations
 )
 
 pub view LessonButtons() {
@@ -13,7 +14,7 @@ pub view LessonButtons() {
       <button
         class="small ghost"
         aria-pressed={@open_lesson?.title == lesson.title}
-        on.click={session.open(lesson.start)}
+        on.click={changes.open(lesson.start)}
       >
         {lesson.title}
       </button>

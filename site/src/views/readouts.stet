@@ -2,16 +2,16 @@
 import ../rules/hash_table { capacity }
 import ../rules/hashing { hash_of, home_of, multiplier }
 import ../rules/narration { Remark, narrate, percent }
-import ../session
+import ../session/playback
 
 pub view Fullness() {
-  live words = session.shown_scene.word_count()
-  live slot_count = session.shown_scene.table.slot_count
-  live markers = session.shown_scene.table.markers.size
-  live limit = session.open_plan.limit
+  live words = playback.shown_scene.word_count()
+  live slot_count = playback.shown_scene.table.slot_count
+  live markers = playback.shown_scene.table.markers.size
+  live limit = playback.open_plan.limit
 
   <div class="fullness">
-    if session.shown_scene.table_name() is some(name) { <strong>{name}</strong> }
+    if playback.shown_scene.table_name() is some(name) { <strong>{name}</strong> }
     <p>
       <b>"{@words} in {@slot_count} slots"</b>
       " · {percent(@words, @slot_count)} full · grows past {capacity(@slot_count, @limit)}"
@@ -21,11 +21,11 @@ pub view Fullness() {
       <div class="hatched" style.width="{F64(@markers) * 100.0 / F64(@slot_count)}%"></div>
       <div class="limit" style.left="{@limit}%"></div>
     </div>
-    if session.strategy is :linear {
+    if playback.strategy is :linear {
       <ul>
         <li><span class="swatch filled"></span>{@words.with_noun("word", "words")}</li>
         <li><span class="swatch hatched"></span>{@markers.with_noun("marker", "markers")}</li>
-        <li><span class="swatch vacant"></span>"{session.shown_scene.empty_count()} empty"</li>
+        <li><span class="swatch vacant"></span>"{playback.shown_scene.empty_count()} empty"</li>
       </ul>
     }
   </div>
@@ -33,14 +33,14 @@ pub view Fullness() {
 
 // Shows a word being turned into its home slot.
 pub view HashStrip() {
-  live word: Text? = match session.shown_scene.subject {
+  live word: Text? = match playback.shown_scene.subject {
     some(subject) => subject
-    none => session.turn?.operation.word
+    none => playback.turn?.operation.word
   }
 
   <div class="hash-strip">
     if @word is some(word) {
-      <Sum key={word} word={word} slot_count={session.shown_scene.table.slot_count}/>
+      <Sum key={word} word={word} slot_count={playback.shown_scene.table.slot_count}/>
     }
   </div>
 }
@@ -63,8 +63,8 @@ view Sum(word: Text, slot_count: Int) {
 }
 
 pub view Narration() {
-  live remark = match session.turn {
-    some(turn) => narrate(turn, session.step_index)
+  live remark = match playback.turn {
+    some(turn) => narrate(turn, playback.step_index)
     none => Remark { headline: "An empty table", detail: "Type a few words and press Add." }
   }
 

@@ -1,20 +1,22 @@
 // The list of operations. Choosing one goes to its first step.
 import icons { Icon }
 import ../rules/plan { Operation }
-import ../session
+import ../session/changes
+import ../session/playback
+import ../session/undoing
 import ./scrolling { keep_in_view }
 import ./text_editor { TextEditor }
 
 pub view Sequence() {
   var is_editing = false
 
-  live operations = session.open_plan.operations
+  live operations = playback.open_plan.operations
 
   task follow_current_row {
-    restart on session.turn_index, @operations.size
+    restart on playback.turn_index, @operations.size
 
     await next_draw()
-    middle = (F64(session.turn_index) + 0.5) / F64(max(@operations.size, 1))
+    middle = (F64(playback.turn_index) + 0.5) / F64(max(@operations.size, 1))
     keep_in_view("operations", middle, middle)
   }
 
@@ -22,16 +24,16 @@ pub view Sequence() {
     <header>
       <h2>"Sequence"</h2>
       <button class="ghost small" on.click={@is_editing = true}>"Edit"</button>
-      <button class="ghost small" disabled={not session.can_undo} on.click={session.undo_change()}>
+      <button class="ghost small" disabled={not undoing.can_undo} on.click={undoing.undo_change()}>
         "Undo"
       </button>
-      <button class="ghost small" disabled={not session.can_redo} on.click={session.redo_change()}>
+      <button class="ghost small" disabled={not undoing.can_redo} on.click={undoing.redo_change()}>
         "Redo"
       </button>
       <button
         class="ghost small"
         disabled={@operations.is_empty()}
-        on.click={session.replace_operations([])}
+        on.click={changes.replace_operations([])}
       >
         "Clear"
       </button>
@@ -49,12 +51,12 @@ pub view Sequence() {
 }
 
 view Row(index: Int, operation: Operation) {
-  <li class.current={index == session.turn_index} class.ahead={index > session.turn_index}>
+  <li class.current={index == playback.turn_index} class.ahead={index > playback.turn_index}>
     <button
       class="plain operation"
       aria-label="Go to {index + 1}, {operation.label()}"
-      aria-current={if index == session.turn_index { "step" }}
-      on.click={session.go_to_turn(index)}
+      aria-current={if index == playback.turn_index { "step" }}
+      on.click={playback.go_to_turn(index)}
     >
       <span class="position">"{index + 1}"</span>
       <span class="verb verb-{operation.verb.name}">{operation.verb.name}</span>
@@ -63,7 +65,7 @@ view Row(index: Int, operation: Operation) {
     <button
       class="ghost icon small"
       aria-label="Delete {index + 1}, {operation.label()}"
-      on.click={session.delete_operation(index)}
+      on.click={changes.delete_operation(index)}
     >
       <Icon name={icons.x}/>
     </button>

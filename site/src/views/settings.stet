@@ -1,6 +1,7 @@
 // The table's size and limit, and whether it rebuilds. A change runs the whole sequence again.
 import ../rules/hash_table { FirstSlotCount }
-import ../session
+import ../session/changes
+import ../session/playback
 
 const slot_counts: List<FirstSlotCount> = [4, 8, 16]
 
@@ -8,7 +9,7 @@ pub view Settings() {
   <section class="panel" aria-label="Settings">
     <div class="setting">
       <label for="limit">"Fullness limit"</label>
-      <output for="limit">"{session.open_plan.limit}%"</output>
+      <output for="limit">"{playback.open_plan.limit}%"</output>
     </div>
     // The arrow keys belong to the slider here, and mustn't reach the page's shortcuts.
     <input
@@ -17,8 +18,8 @@ pub view Settings() {
       min="10"
       max="100"
       step="5"
-      value={session.open_plan.limit}
-      on.input={session.choose(:limit(value))}
+      value={playback.open_plan.limit}
+      on.input={changes.choose(:limit(value))}
       on.keydown.left={event.stop_propagation()}
       on.keydown.right={event.stop_propagation()}
     />
@@ -29,8 +30,8 @@ pub view Settings() {
           <button
             class="small"
             aria-label="{slot_count} slots"
-            aria-pressed={slot_count == session.open_plan.slot_count}
-            on.click={session.choose(:slot_count(slot_count))}
+            aria-pressed={slot_count == playback.open_plan.slot_count}
+            on.click={changes.choose(:slot_count(slot_count))}
           >
             "{slot_count}"
           </button>
@@ -42,8 +43,8 @@ pub view Settings() {
       <input
         type="checkbox"
         aria-describedby="rebuild-hint"
-        checked={session.open_plan.clears_markers}
-        on.change={session.choose(:clears_markers(checked))}
+        checked={playback.open_plan.clears_markers}
+        on.change={changes.choose(:clears_markers(checked))}
       />
     </label>
     <small id="rebuild-hint" class="muted">

@@ -3,13 +3,14 @@ import router
 import extra/code_view
 import widgets/dialog
 import ../rules/plan { Mistake, read_operations, write_operations }
-import ../session
+import ../session/changes
+import ../session/playback
 
 pub view TextEditor(on.close) {
-  var text = write_operations(session.open_plan.operations)
+  var text = write_operations(playback.open_plan.operations)
   var problem: Mistake? = none
 
-  live is_changed = @text != write_operations(session.open_plan.operations)
+  live is_changed = @text != write_operations(playback.open_plan.operations)
 
   task guard_changes {
     run while @is_changed
@@ -23,7 +24,7 @@ pub view TextEditor(on.close) {
       return
     }
 
-    session.replace_operations(operations)
+    changes.replace_operations(operations)
     on.close()
   }
 

@@ -1,7 +1,7 @@
 // The buttons and keys that move through the steps.
 import icons { Icon }
 import widgets/shortcuts { Command }
-import ../session { Speed }
+import ../session/playback { Speed }
 
 pub table Control | label: Str             | keys: shortcuts.Keys | hint: Str {
   skip_back       | "Back one operation"   | "shift+left"         | "Shift ←"
@@ -15,11 +15,11 @@ pub const commands = Control.all.map(id => Command { id, label: id.label, keys: 
 
 pub fn press(control: Control) {
   match control {
-    :skip_back => session.skip_back()
-    :step_back => session.step_back()
-    :play => session.play_or_pause()
-    :step_forward => session.step_forward()
-    :skip_forward => session.skip_forward()
+    :skip_back => playback.skip_back()
+    :step_back => playback.step_back()
+    :play => playback.play_or_pause()
+    :step_forward => playback.step_forward()
+    :skip_forward => playback.skip_forward()
   }
 }
 
@@ -27,34 +27,34 @@ pub view Transport() {
   <div class="transport">
     <label class="scrubber">
       <span>
-        if session.turn is none {
+        if playback.turn is none {
           "No steps"
         } else {
-          "Step {session.step_index + 1} of {session.last_step + 1}"
+          "Step {playback.step_index + 1} of {playback.last_step + 1}"
         }
       </span>
       <input
         type="range"
         aria-label="Step"
         min="0"
-        max={session.last_step}
-        value={session.step_index}
-        disabled={session.turn is none}
-        on.input={session.go_to_step(value)}
+        max={playback.last_step}
+        value={playback.step_index}
+        disabled={playback.turn is none}
+        on.input={playback.go_to_step(value)}
       />
     </label>
     <div class="buttons">
-      <ControlButton control={:skip_back} disabled={session.is_at_start}>
+      <ControlButton control={:skip_back} disabled={playback.is_at_start}>
         <Icon name={icons.chevrons_left}/>
       </ControlButton>
-      <ControlButton control={:step_back} disabled={session.is_at_start}>
+      <ControlButton control={:step_back} disabled={playback.is_at_start}>
         <Icon name={icons.chevron_left}/>
       </ControlButton>
       <PlayButton/>
-      <ControlButton control={:step_forward} disabled={session.is_at_end}>
+      <ControlButton control={:step_forward} disabled={playback.is_at_end}>
         <Icon name={icons.chevron_right}/>
       </ControlButton>
-      <ControlButton control={:skip_forward} disabled={session.is_at_end}>
+      <ControlButton control={:skip_forward} disabled={playback.is_at_end}>
         <Icon name={icons.chevrons_right}/>
       </ControlButton>
     </div>
@@ -62,8 +62,8 @@ pub view Transport() {
       for speed in Speed.all {
         <button
           class="ghost small"
-          aria-pressed={speed == session.speed}
-          on.click={session.choose_speed(speed)}
+          aria-pressed={speed == playback.speed}
+          on.click={playback.choose_speed(speed)}
         >
           {speed.label}
         </button>
@@ -90,13 +90,13 @@ view PlayButton() {
     class="play"
     data-tip={Control.play.label}
     data-tip-keys={Control.play.hint}
-    disabled={session.turn is none}
+    disabled={playback.turn is none}
     on.click={press(:play)}
   >
-    if session.is_playing {
+    if playback.is_playing {
       <Icon name={icons.pause}/>
       "Pause"
-    } else if session.is_at_end and session.turn is not none {
+    } else if playback.is_at_end and playback.turn is not none {
       <Icon name={icons.rotate_ccw}/>
       "Replay"
     } else {

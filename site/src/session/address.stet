@@ -1,11 +1,11 @@
-// Keeps the plan in the page's address, so that it outlasts a reload and can be sent to someone.
+// How a place is spelled in the page's address, where it outlasts a reload and can be shared.
 import router
 import widgets/toasts
-import ./rules/bookmark { Bookmark }
-import ./rules/hash_table { FirstSlotCount, LimitPercent }
-import ./rules/lessons
-import ./rules/plan { Plan, read_operations, write_operations }
-import ./rules/slots { Strategy }
+import ../rules/bookmark { Bookmark }
+import ../rules/hash_table { FirstSlotCount, LimitPercent }
+import ../rules/lessons
+import ../rules/plan { Plan, read_operations, write_operations }
+import ../rules/slots { Strategy }
 
 // The place that the address opens.
 pub fn place_to_open() -> Bookmark { read_place() else lessons.all[0].start }
@@ -33,13 +33,8 @@ fn read_place() -> Bookmark? {
 
 fn number(name: Str) -> Int? { (try router.query(name)).to_int() }
 
-pub fn write_place(place: Bookmark) { router.replace(link_to(place)) }
-
-// This leaves the present address for the browser's Back.
-pub fn step_to(place: Bookmark) { router.step(link_to(place)) }
-
 // The position comes last, so that a link which has been cut short is noticed.
-fn link_to(place: Bookmark) -> Href {
+pub fn link_to(place: Bookmark) -> Href {
   (slots, limit) = (place.saved_plan.slot_count, place.saved_plan.limit)
   text = write_operations(place.saved_plan.operations, separator: ";")
   rebuild = if place.saved_plan.clears_markers { "on" } else { "off" }
