@@ -1,6 +1,5 @@
 import browser
 import icons { Icon }
-import widgets/shortcuts
 import widgets/toasts
 import widgets/tooltips
 import ./session/browser_history
@@ -9,10 +8,10 @@ import ./views/code { CodePanel }
 import ./views/comparison { Comparison }
 import ./views/composer { Composer }
 import ./views/histogram { DistancePanel }
+import ./views/keys
 import ./views/lesson_bar { LessonButtons, Question }
 import ./views/sequence { Sequence }
 import ./views/settings { Settings }
-import ./views/transport
 
 action copy_link() {
   skip if running
@@ -26,14 +25,7 @@ action copy_link() {
 }
 
 view Page() {
-  var listener = shortcuts.Listener()
-
-  <div
-    class="page"
-    on.keydown={
-      if @listener.press(event, transport.commands) is some(control) { transport.press(control) }
-    }
-  >
+  <div class="page" on.keydown={keys.hear_on_page(event)}>
     <header class="masthead">
       <h1>"Inside a Hash Table"</h1>
       <LessonButtons/>

@@ -119,6 +119,12 @@ test "after a click on a tab, Shift with an arrow takes a whole operation" {
   expect strategy_shown(tab) == "Linear probing"
 }
 
+test "on the tabs, Shift and an arrow take no step if another modifier is held too" {
+  tab = open_tab("/")
+  tab.press_in("Linear probing", "{each("ctrl", "alt", "meta")}+shift+right")
+  expect headline(tab) == "Hash “lamb”"
+}
+
 test "wherever Tab stops, Shift with an arrow takes a whole operation, and changes nothing else" {
   set_time_limit(3m)
   tab = open_tab(link_to("add,cat,pig,ant", at: 2))

@@ -3,9 +3,10 @@ import browser
 import widgets/tabs
 import ../rules/slots { Strategy }
 import ../session/playback
+import ./keys { take_before_tabs }
 import ./readouts { Fullness, HashStrip, Narration }
 import ./stage { Stage }
-import ./transport { Control, Transport, press }
+import ./transport { Transport }
 
 pub view BoardPanel() {
   <section
@@ -14,7 +15,7 @@ pub view BoardPanel() {
     aria-label="The table"
     style.--glide="{playback.speed.glide_ms}ms"
   >
-    <header on.mount={element.on_keydown(key => skip_on_shift_arrow(key), capture: true)}>
+    <header on.mount={take_before_tabs(element)}>
       <tabs.Tabs
         id="strategy"
         aria-label="Strategy"
@@ -46,18 +47,4 @@ pub fn show_board() {
   } else {
     Window.scroll_to("board")
   }
-}
-
-// The tabs take an arrow even with Shift held, so this has to hear it before they do.
-fn skip_on_shift_arrow(key: KeyboardEvent) {
-  if not key.shift_key or key.alt_key or key.ctrl_key or key.meta_key { return }
-  control: Control = match key.key {
-    "ArrowLeft" => :skip_back
-    "ArrowRight" => :skip_forward
-    else => return
-  }
-
-  key.stop_propagation()
-  key.prevent_default()
-  press(control)
 }

@@ -2,6 +2,7 @@ import extra/code_view
 import widgets/dialog
 import ../rules/listing { excerpt_for, program }
 import ../session/playback
+import ./keys { keep_plain_arrows }
 
 pub view CodePanel() {
   var shows_program = false
@@ -11,12 +12,7 @@ pub view CodePanel() {
       <h2>"This step in Python"</h2>
       <button class="ghost small" on.click={@shows_program = true}>"Whole program"</button>
     </header>
-    // The arrow keys scroll long lines here, and mustn't reach the page's shortcuts.
-    <div
-      class="excerpt"
-      on.keydown.left={event.stop_propagation()}
-      on.keydown.right={event.stop_propagation()}
-    >
+    <div class="excerpt" on.keydown={keep_plain_arrows(event)}>
       if playback.turn is some(turn) {
         excerpt = excerpt_for(turn, playback.step_index)
         <code_view.Lines text={excerpt.code} language="python" marked={excerpt.marked}/>

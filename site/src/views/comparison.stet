@@ -6,6 +6,7 @@ import ../rules/spread { average, average_miss, bar_counts, farthest }
 import ../rules/steps { Entry, count_probes }
 import ../session/playback
 import ./histogram { Histogram }
+import ./keys { keep_plain_arrows }
 
 pub data Score {
   strategy: Text,
@@ -36,13 +37,7 @@ pub view Comparison() {
   ]
   live rows = data_table.table(@scores, score => score.strategy, @columns)
 
-  // The arrow keys scroll the table here, and mustn't reach the page's shortcuts.
-  <section
-    class="panel comparison"
-    aria-label="All three"
-    on.keydown.left={event.stop_propagation()}
-    on.keydown.right={event.stop_propagation()}
-  >
+  <section class="panel comparison" aria-label="All three" on.keydown={keep_plain_arrows(event)}>
     <header>
       <h2>"All three, side by side"</h2>
       if playback.turn is some(turn) {

@@ -2,6 +2,7 @@
 import ../rules/hash_table { FirstSlotCount }
 import ../session/changes
 import ../session/playback
+import ./keys { keep_plain_arrows }
 
 const slot_counts: List<FirstSlotCount> = [4, 8, 16]
 
@@ -11,7 +12,6 @@ pub view Settings() {
       <label for="limit">"Fullness limit"</label>
       <output for="limit">"{playback.open_plan.limit}%"</output>
     </div>
-    // The arrow keys belong to the slider here, and mustn't reach the page's shortcuts.
     <input
       id="limit"
       type="range"
@@ -20,8 +20,7 @@ pub view Settings() {
       step="5"
       value={playback.open_plan.limit}
       on.input={changes.choose(:limit(value))}
-      on.keydown.left={event.stop_propagation()}
-      on.keydown.right={event.stop_propagation()}
+      on.keydown={keep_plain_arrows(event)}
     />
     <div class="setting">
       <span id="first-slots">"Slots to begin with"</span>

@@ -1,27 +1,7 @@
-// The buttons and keys that move through the steps.
+// The buttons and the slider that move through the steps.
 import icons { Icon }
-import widgets/shortcuts { Command }
 import ../session/playback { Speed }
-
-pub table Control | label: Str             | keys: shortcuts.Keys | hint: Str {
-  skip_back       | "Back one operation"   | "shift+left"         | "Shift ←"
-  step_back       | "Previous step"        | "left"               | "←"
-  play            | "Play or pause"        | "p"                  | "P"
-  step_forward    | "Next step"            | "right"              | "→"
-  skip_forward    | "Finish one operation" | "shift+right"        | "Shift →"
-}
-
-pub const commands = Control.all.map(id => Command { id, label: id.label, keys: id.keys })
-
-pub fn press(control: Control) {
-  match control {
-    :skip_back => playback.skip_back()
-    :step_back => playback.step_back()
-    :play => playback.play_or_pause()
-    :step_forward => playback.step_forward()
-    :skip_forward => playback.skip_forward()
-  }
-}
+import ./keys { Control, press }
 
 pub view Transport() {
   <div class="transport">
