@@ -38,13 +38,3 @@ pub view BoardPanel() {
     </tabs.Panel>
   </section>
 }
-
-// The panel may grow to the screen's height, so it goes to the top. A large window has room for it
-// below the masthead, unless a touch screen's larger buttons take that room.
-pub fn show_board() {
-  if Window.matches_media("(min-width: 75rem) and (min-height: 47rem) and (pointer: fine)") {
-    Window.scroll_into_view("board")
-  } else {
-    Window.scroll_to("board")
-  }
-}

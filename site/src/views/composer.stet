@@ -3,8 +3,8 @@ import icons { Icon }
 import ../rules/plan { Mistake, Verb, read_words }
 import ../session/changes
 import ../session/playback
-import ./board { show_board }
 import ./collider { Collider }
+import ./fitting { show_board }
 
 pub view Composer() {
   var typed = ""

@@ -1,21 +1,3 @@
-.stage {
-  --room: max(26rem, 100dvh - 21rem);
-
-  display: grid;
-  align-content: safe center;
-  max-height: var(--room);
-  overflow-y: auto;
-  scrollbar-width: thin;
-}
-
-/* A tall drawing shrinks to fit for as long as it can be read, and then scrolls. */
-svg {
-  display: block;
-  width: 100%;
-  max-height: max(var(--room), var(--least-height));
-  font-family: var(--font-mono);
-}
-
 .cell, .token, .focus { transition: translate var(--glide, 400ms) cubic-bezier(0.3, 0, 0.2, 1); }
 .cells, .token, .focus { animation: appear var(--glide, 400ms); }
 
@@ -53,8 +35,4 @@ svg {
 
 @media (prefers-reduced-motion: reduce) {
   .cell, .token, .focus { transition: none; }
-}
-
-@media (max-height: 640px) {
-  svg { max-height: max(100svh - 13rem, var(--least-height)); }
 }

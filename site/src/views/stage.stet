@@ -1,84 +1,27 @@
 // The drawing of the table.
-import browser
 import unicode
 import ../rules/picture {
   Cell, Picture, Point, Token, cell_width, link_pitch, pitch, token_height, token_width,
 }
 import ../rules/scene { Scene }
-import ./scrolling { keep_in_view, middle_of_view }
+import ./fitting { DrawingBox }
 
 // Distances from this one up share a color.
 pub const hottest = 4
 
-// The slots that are drawn go on at least this far out of view, so that they're ahead of a scroll.
-const spare_height = 400
-
 pub view Stage(shown: Scene, is_chained: Bool) {
-  var window_size = Window.size()
-
-  // On a small screen the box has what the narration leaves, which varies from step to step.
-  var box_height = 0
-
-  // The height in the drawing that has been scrolled to.
-  var middle_y = 0
-
-  live drawing = Picture(shown, is_chained, if @window_size.0 < 700 { 4 } else { 8 })
+  live drawing = Picture(shown, is_chained, fitting.columns)
   live home = shown.home()
 
-  task follow_window {
-    loop {
-      await Window.wait_for(["resize"])
-      @window_size = Window.size()
-    }
-  }
-
-  live band = @drawing.action_band
-
-  task follow_action {
-    restart on @band, @drawing.height, @window_size, @box_height
-
-    await next_draw()
-    height = F64(@drawing.height)
-    keep_in_view("stage", F64(@band.top) / height, F64(@band.bottom) / height)
-  }
-
-  // Thousands of slots take seconds to draw, so those that are far out of view are left out. The
-  // ones around the action are ready before the stage scrolls there.
-  live near_cells = @drawing.cells_near([@middle_y, @band.bottom], @window_size.1 + spare_height)
-
-  fn note_scroll() {
-    fraction = middle_of_view("stage") else return
-    @middle_y = (fraction * F64(@drawing.height)).to_int_clamped(0, @drawing.height)
-  }
-
-  // A change of scale brings other slots into view, with no scrolling.
-  task follow_scale {
-    restart on @window_size, @drawing.height
-
-    await next_draw()
-    note_scroll()
-  }
-
-  <div
-    id="stage"
-    class="stage"
-    on.mount={ResizeObserver(_ => @box_height = element.client_height).observe(element)}
-    on.scroll={note_scroll()}
-  >
-    <svg
-      key={@drawing.columns}
-      style.--least-height="{@drawing.height * 7 / 10}px"
-      viewBox="0 0 {@drawing.width()} {@drawing.height}"
-      role="img"
-      aria-label={describe(shown)}
-    >
+  <DrawingBox drawing={@drawing} label={describe(shown)}>
+    view parts(near_cells) {
       for caption in @drawing.captions {
         <text class="caption" x="20" y={caption.y + 14}>{caption.text}</text>
       }
       // A table fades in as a whole, so that a slot doesn't when it's scrolled to.
       for table_id in @drawing.table_ids {
         <g class="cells">
-          for cell in @near_cells.filter(near => near.table_id == table_id) {
+          for cell in near_cells.filter(near => near.table_id == table_id) {
             <SlotCell
               cell={cell}
               height={@drawing.cell_height()}
@@ -100,8 +43,8 @@ pub view Stage(shown: Scene, is_chained: Bool) {
         </g>
       }
       for token in @drawing.tokens { <WordToken token={token} is_chained={is_chained}/> }
-    </svg>
-  </div>
+    }
+  </DrawingBox>
 }
 
 view SlotCell(cell: Cell, height: Int, is_home: Bool) {
