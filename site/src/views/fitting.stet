@@ -1,10 +1,11 @@
 // Fits the drawing to the screen: how many slots go in a row, which part of it is scrolled into
-// view, and which slots are near enough to draw.
+// view, and which slots are near enough to draw. Its height is settled in fitting.css.
 import browser
 import ../rules/picture { Cell, Picture }
 import ./scrolling { keep_in_view, middle_of_view }
 
 // In a window that's narrower than this, a row of eight slots would be too small to read.
+// fitting.css stacks the panel's other parts at the same width, so change the two together.
 const width_for_eight = 700
 
 // A tall drawing shrinks no further than this, at which a word's 16-pixel letters are about 11.
@@ -14,8 +15,8 @@ const least_scale_percent = 70
 const spare_height = 400
 
 // Such a window has room below the masthead for the table's panel at its tallest. From 75rem across
-// the masthead is one row, and 47rem is the drawing's 26rem with the 21rem that are kept for the
-// rest. A touch screen's larger buttons would take that room.
+// the masthead is one row, and 47rem is the 26rem and the 21rem of --tallest-box in fitting.css.
+// A touch screen's larger buttons would take that room.
 const roomy_window = "(min-width: 75rem) and (min-height: 47rem) and (pointer: fine)"
 
 var window_size = Window.size()

@@ -1,3 +1,4 @@
+/* fitting.css changes some of these sizes on a narrow or a short screen. */
 .fullness { display: grid; gap: 0.3rem; color: var(--board-muted); font-size: 0.8rem; line-height: 1.2; }
 
 /* The name goes beside the rest, so that the buttons below stay still when it appears. */
@@ -70,21 +71,3 @@
 .narration p { margin-top: 0.15rem; color: #d3daf5; font-size: 0.95rem; }
 
 @keyframes light-up { 30% { background: var(--board-accent); } }
-
-@media (max-width: 700px) {
-  .hash-strip { justify-content: center; }
-  .hash-strip b { font-size: 0.95rem; }
-  .working { gap: 0.35rem; }
-  .narration { min-height: 7rem; }
-  .narration p { font-size: 0.9rem; }
-}
-
-/* On a short screen the drawing needs the room more, so a long remark may push it down. */
-@media (max-height: 640px) {
-  .narration { min-height: 4.8rem; }
-  .narration h2 { font-size: 1.05rem; }
-  .narration p { font-size: 0.85rem; line-height: 1.3; }
-  .hash-strip b { font-size: 0.85rem; }
-  .hash-strip small, .arrow { font-size: 0.65rem; line-height: 1.2; }
-  .letter { min-width: 1.25rem; padding: 0.1rem; }
-}

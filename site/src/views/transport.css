@@ -1,3 +1,4 @@
+/* fitting.css changes some of these sizes on a narrow or a short screen. */
 .transport {
   display: grid;
   grid-template-columns: 1fr auto 1fr;
@@ -35,13 +36,3 @@
 .speeds { display: flex; justify-content: end; }
 .speeds button { color: var(--board-muted); }
 .speeds [aria-pressed="true"] { background: var(--board-line); color: white; }
-
-@media (max-width: 700px) {
-  .transport { grid-template-columns: minmax(0, 1fr) auto; column-gap: 0.5rem; padding-inline: 0.75rem; }
-  .buttons { grid-area: 1 / 1 / 2 / 3; }
-  .icon { flex-shrink: 1; min-width: 0; }
-}
-
-@media (max-height: 640px) {
-  .transport { row-gap: 0.2rem; padding-block: 0.3rem; }
-}
